@@ -1,0 +1,19 @@
+// Values that several modules' tests share.
+import ./calibration { Calibration, Micros }
+import ./exercise { Exercise }
+
+pub fn timed(calculation_us: Micros, memory_us: Micros) -> Calibration {
+  Calibration { calculation_us, memory_us }
+}
+
+// Two seconds, of which 30% is memory work.
+pub fn sorting() -> Exercise {
+  Exercise {
+    limit_ms: 2000,
+    memory_percent: 30,
+    tolerance_percent: 10,
+    max_attempts: 3,
+    wait_ms: 5000,
+    reference: timed(5000, 8000),
+  }
+}
