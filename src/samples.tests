@@ -1,6 +1,7 @@
 // Values that several modules' tests share.
 import ./calibration { Calibration, Micros }
 import ./exercise { Exercise }
+import ./run { Ending, Run, Times }
 
 pub fn timed(calculation_us: Micros, memory_us: Micros) -> Calibration {
   Calibration { calculation_us, memory_us }
@@ -16,4 +17,8 @@ pub fn sorting() -> Exercise {
     wait_ms: 5000,
     reference: timed(5000, 8000),
   }
+}
+
+pub fn ran(processor_ms: Size, machine_ms: Size = 0, ending: Ending = :exited(0)) -> Run {
+  Run { times: Times { processor_ms, machine_ms }, ending }
 }

@@ -1,0 +1,17 @@
+// What's measured about one run of a student's program.
+
+// Where a run's time went, in milliseconds.
+pub data Times {
+  // Executing, in any of its threads and processes.
+  processor_ms: Size = 0,
+  // Held up by the machine: by other work that had the processor, or by the disk.
+  machine_ms: Size = 0,
+  // Sleeping or blocked of its own accord, with nothing ready to run.
+  asleep_ms: Size = 0,
+}
+
+// The allowance that a program was stopped for exceeding.
+pub type Overrun = processor | machine | asleep
+
+pub type Ending = exited(Int) | killed(Int) | stopped(Overrun)
+pub data Run { times: Times, ending: Ending }

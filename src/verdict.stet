@@ -1,0 +1,138 @@
+// Judges one run, from the calibrations on either side of it.
+import ./calibration { Calibration, are_within }
+import ./exercise { Exercise }
+import ./limit
+import ./run { Run, Times }
+
+// A run that's over its limit by no more than this is borderline.
+pub const borderline_percent = 25
+
+// A run is crowded if it waited for the machine for more than this share of its processor time.
+// Other work then had turns with its caches, which costs processor time too.
+const crowded_percent = 10
+
+// Shorter waits than this can't be told from the cost of starting and watching a program.
+const unnoticed_wait_ms = 20
+
+pub type Verdict = within_time | too_slow | stuck_waiting | unable_to_judge
+
+// What one run showed. `verdict` is what it comes to if no other run follows it.
+pub table Finding       | verdict: Verdict | is_worth_repeating: Bool {
+  within_limit          | :within_time     | false
+  over_limit            | :too_slow        | false
+  slept_too_long        | :stuck_waiting   | false
+  program_failed        | :unable_to_judge | false
+  calibrations_disagree | :unable_to_judge | true
+  crowded_near_limit    | :unable_to_judge | true
+  stopped_early         | :unable_to_judge | true
+}
+
+pub data Trial { before: Calibration, run: Run, after: Calibration }
+
+// The limit gives the student the benefit of the slower calibration.
+pub fn Trial.limit_ms(self, exercise: Exercise) -> Int {
+  limit.scaled_ms(exercise, calibration.slower(@before, @after))
+}
+
+// The least that the limit could be, whichever calibration was the true one.
+pub fn Trial.strictest_limit_ms(self, exercise: Exercise) -> Int {
+  limit.scaled_ms(exercise, calibration.faster(@before, @after))
+}
+
+pub fn Trial.calibrations_agree(self, exercise: Exercise) -> Bool {
+  calibration.agree(@before, @after, exercise.tolerance_percent)
+}
+
+// The most processor time that's still borderline.
+pub fn borderline_ms(limit_ms: Int) -> Int { limit_ms * (100 + borderline_percent) / 100 }
+
+fn is_crowded(times: Times) -> Bool {
+  times.machine_ms > max(unnoticed_wait_ms, times.processor_ms * crowded_percent / 100)
+}
+
+pub fn judge(exercise: Exercise, trial: Trial) -> Finding {
+  spec verdict = result.verdict
+  spec used = trial.run.times.processor_ms
+  spec is_steady = are_within(trial.before, trial.after, exercise.tolerance_percent)
+  spec allowed = trial.limit_ms(exercise)
+
+  // Too slow takes calibrations that agree, and processor time that's over the limit.
+  claim if verdict == :too_slow { is_steady and used > allowed }
+  claim if verdict == :within_time { trial.run.ending == :exited(0) and used <= allowed }
+  claim (verdict == :stuck_waiting) == (trial.run.ending == :stopped(:asleep))
+
+  // A steady computer does give verdicts, and a borderline run that was crowded is repeated.
+  claim if is_steady and trial.run.ending == :exited(0) {
+    is_near = 4 * used <= 5 * allowed
+    was_crowded = trial.run.times.machine_ms > 20 and 10 * trial.run.times.machine_ms > used
+    if used <= allowed {
+      verdict == :within_time
+    } else if is_near and was_crowded {
+      result.is_worth_repeating
+    } else {
+      verdict == :too_slow
+    }
+  }
+
+  proof limit.slower_is_never_shorter(
+    exercise,
+    calibration.slower(trial.before, trial.after),
+    calibration.faster(trial.before, trial.after),
+  )
+
+  run = trial.run
+  if run.ending == :stopped(:asleep) { return :slept_too_long }
+
+  agree = trial.calibrations_agree(exercise)
+  limit_ms = if agree { trial.limit_ms(exercise) } else { trial.strictest_limit_ms(exercise) }
+  if run.times.processor_ms <= limit_ms {
+    return match run.ending {
+      :exited(0) => :within_limit
+      :exited(_) | :killed(_) => :program_failed
+      :stopped(_) => :stopped_early
+    }
+  }
+
+  if not agree { return :calibrations_disagree }
+
+  is_borderline = run.times.processor_ms <= borderline_ms(limit_ms)
+  if is_borderline and is_crowded(run.times) { :crowded_near_limit } else { :over_limit }
+}
+
+// A student can't be told "by the other calibration, you'd have passed".
+pub proof fn too_slow_by_both_calibrations(exercise: Exercise, trial: Trial) {
+  require judge(exercise, trial).verdict == :too_slow
+
+  claim trial.run.times.processor_ms > limit.scaled_ms(exercise, trial.before)
+  claim trial.run.times.processor_ms > limit.scaled_ms(exercise, trial.after)
+
+  slower = calibration.slower(trial.before, trial.after)
+  limit.slower_is_never_shorter(exercise, slower, trial.before)
+  limit.slower_is_never_shorter(exercise, slower, trial.after)
+}
+
+// A longer wait for the machine never turns a verdict against the student.
+pub proof fn waiting_is_never_blamed(exercise: Exercise, quiet: Trial, busy: Trial) {
+  require busy.before == quiet.before, busy.after == quiet.after
+  require busy.run.ending == quiet.run.ending
+  require busy.run.times.processor_ms == quiet.run.times.processor_ms
+  require busy.run.times.machine_ms >= quiet.run.times.machine_ms
+
+  spec was = judge(exercise, quiet).verdict
+  spec now = judge(exercise, busy).verdict
+  claim now == was or (was == :too_slow and now == :unable_to_judge)
+}
+
+// The limit that a run is held to doesn't shrink when either of its calibrations is slower.
+pub proof fn slower_trial_has_no_shorter_limit(exercise: Exercise, slow: Trial, fast: Trial) {
+  require calibration.is_no_faster(slow.before, fast.before)
+  require calibration.is_no_faster(slow.after, fast.after)
+
+  claim slow.limit_ms(exercise) >= fast.limit_ms(exercise)
+
+  limit.slower_is_never_shorter(
+    exercise,
+    calibration.slower(slow.before, slow.after),
+    calibration.slower(fast.before, fast.after),
+  )
+}

@@ -1,0 +1,52 @@
+import ./samples { ran, sorting, timed }
+
+// The computer is just as fast as the teacher's, so the limit is 2 s.
+fn when_steady(run: Run) -> Finding {
+  judge(sorting(), Trial { before: timed(5000, 8000), run, after: timed(5000, 8000) })
+}
+
+// By one calibration the limit is 2 s, and by the other it's 4 s.
+fn when_drifting(run: Run) -> Finding {
+  (before, after) =
+    each((timed(5000, 8000), timed(10_000, 16_000)), (timed(10_000, 16_000), timed(5000, 8000)))
+  judge(sorting(), Trial { before, run, after })
+}
+
+test "the limit itself is within time, and a millisecond more isn't" {
+  expect when_steady(ran(2000)) == :within_limit
+  expect when_steady(ran(2001)) == :over_limit
+  expect when_steady(ran(2800, ending: :stopped(:processor))) == :over_limit
+}
+
+test "the slower of two calibrations that agree sets the limit" {
+  trial = Trial { before: timed(5000, 8800), run: ran(2200), after: timed(5500, 8000) }
+  expect trial.limit_ms(sorting()) == 2200
+  expect judge(sorting(), trial) == :within_limit
+}
+
+test "waiting for the machine isn't charged to the student" {
+  expect when_steady(ran(2000, machine_ms: 15_000)) == :within_limit
+  expect when_steady(ran(900, 40_000, :stopped(:machine))) == :stopped_early
+}
+
+test "a run is repeated only if it's both borderline and crowded" {
+  expect when_steady(ran(2500, machine_ms: 251)) == :crowded_near_limit
+  expect when_steady(ran(2500, machine_ms: 250)) == :over_limit
+  expect when_steady(ran(2501, machine_ms: 9000)) == :over_limit
+}
+
+test "when calibrations disagree, a run is within time only if it is by both" {
+  expect when_drifting(ran(2000)) == :within_limit
+  expect when_drifting(ran(each(2001, 4000, 4001, 1_000_000))) == :calibrations_disagree
+}
+
+test "a program that's stopped for sleeping is stuck, however the computer behaved" {
+  expect when_steady(ran(5, ending: :stopped(:asleep))) == :slept_too_long
+  expect when_drifting(ran(5, ending: :stopped(:asleep))) == :slept_too_long
+}
+
+test "a program that fails can be too slow, but not within time" {
+  ending = each(run.Ending.exited(1), :killed(11))
+  expect when_steady(ran(5, ending: ending)) == :program_failed
+  expect when_steady(ran(2001, ending: ending)) == :over_limit
+}
