@@ -1,0 +1,72 @@
+// Decides when to stop a program that hasn't finished.
+import ./calibration { Calibration, Micros, Percent, are_within }
+import ./exercise { Exercise }
+import ./limit
+import ./run { Overrun, Times }
+import ./verdict { Trial }
+
+// On a swamped machine a run could take any amount of time. It's given up on once it has waited
+// this many times its processor budget, and a little more, which matters for short limits.
+const patience = 10
+const extra_patience_ms = 2000
+
+// The most that each of a run's times may be.
+pub data Budget { processor_ms: Int, machine_ms: Int, asleep_ms: Int }
+
+fn slowest_agreeing(time: Micros, tolerance: Percent) -> Micros {
+  claim every other: Micros {
+    if 100 * other <= (100 + tolerance) * time { other <= result }
+  }
+
+  claim result >= time
+
+  min(time * (100 + tolerance) / 100, calibration.max_micros)
+}
+
+fn worst_case(before: Calibration, tolerance: Percent) -> Calibration {
+  Calibration {
+    calculation_us: slowest_agreeing(before.calculation_us, tolerance),
+    memory_us: slowest_agreeing(before.memory_us, tolerance),
+  }
+}
+
+// The limit isn't known until the second calibration, so this allows for the slowest one that could
+// agree with the first, and then for the borderline above that.
+pub fn Budget.new(exercise: Exercise, before: Calibration) -> Budget {
+  longest_limit = limit.scaled_ms(exercise, worst_case(before, exercise.tolerance_percent))
+  processor_ms = verdict.borderline_ms(longest_limit)
+  Budget {
+    processor_ms,
+    machine_ms: patience * processor_ms + extra_patience_ms,
+    asleep_ms: exercise.wait_ms,
+  }
+}
+
+pub fn Budget.overrun(self, times: Times) -> Overrun? {
+  claim if result == :processor { times.processor_ms > @processor_ms }
+  claim if result == :asleep { times.asleep_ms > @asleep_ms }
+  claim if result == :machine { times.machine_ms > @machine_ms }
+  claim (result is none)
+    == (times.processor_ms <= @processor_ms
+      and times.asleep_ms <= @asleep_ms
+      and times.machine_ms <= @machine_ms)
+
+  if times.processor_ms > @processor_ms { return :processor }
+  if times.asleep_ms > @asleep_ms { return :asleep }
+  if times.machine_ms > @machine_ms { return :machine }
+  none
+}
+
+// Whatever the second calibration turns out to be, a run that's stopped for its processor time had
+// no chance left of passing, or of being borderline.
+pub proof fn never_stopped_too_soon(exercise: Exercise, trial: Trial) {
+  require Budget(exercise, trial.before).overrun(trial.run.times) == :processor
+
+  claim verdict.judge(exercise, trial) is :over_limit | :calibrations_disagree | :slept_too_long
+
+  worst = worst_case(trial.before, exercise.tolerance_percent)
+  limit.slower_is_never_shorter(exercise, worst, calibration.faster(trial.before, trial.after))
+  if are_within(trial.before, trial.after, exercise.tolerance_percent) {
+    limit.slower_is_never_shorter(exercise, worst, calibration.slower(trial.before, trial.after))
+  }
+}
