@@ -1,0 +1,53 @@
+// The computer that's being calibrated.
+import unix { Process, ProcessControl }
+import ./calibration { Calibration }
+import ./cpus
+import ./workloads { Workloads }
+
+// Why something couldn't be measured, in words for the user.
+pub data Trouble { reason: Text }
+
+pub fn interrupted() -> Trouble { Trouble { reason: "the grader was interrupted" } }
+
+pub port Bench {
+  choose_cpu() within forever -> chosen(Int) | failed(Trouble)
+  calibrate(cpu: Int) -> Calibration fails Trouble
+}
+
+pub fn choose_cpu() -> Int {
+  match Bench.choose_cpu() {
+    :chosen(cpu) => cpu
+    :failed(trouble) => fail trouble
+    :timed_out | :canceled | :malformed => fail interrupted()
+  }
+}
+
+// The workloads are kept between calibrations, so that both read the same physical memory.
+pub type ThisComputer { workloads: Workloads }
+
+pub fn ThisComputer.new() -> ThisComputer { ThisComputer { workloads: Workloads() } }
+
+fn keep_to(allowed: [Int]) {
+  if ProcessControl.set_affinity(allowed) is :failed(cause) {
+    fail Trouble { reason: "couldn't move to another CPU: {cause}" }
+  }
+}
+
+pub ThisComputer is Bench {
+  fn choose_cpu(self) -> Bench.choose_cpu {
+    cpu = cpus.choose() catch e {
+      return :failed(Trouble { reason: "couldn't choose a CPU: {e}" })
+    }
+
+    :chosen(cpu)
+  }
+
+  // It lets go of the CPU afterward, so that watching the student's program doesn't crowd it.
+  fn calibrate(edit self, cpu: Int) -> Calibration {
+    allowed = Process.cpus()
+    keep_to([cpu])
+    measured = @workloads.measure()
+    keep_to(allowed)
+    measured else fail Trouble { reason: "the workloads' times are out of range" }
+  }
+}
