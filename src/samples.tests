@@ -1,4 +1,5 @@
 // Values that several modules' tests share.
+import ./bench { Bench }
 import ./calibration { Calibration, Micros }
 import ./exercise { Exercise }
 import ./run { Ending, Run, Times }
@@ -21,4 +22,19 @@ pub fn sorting() -> Exercise {
 
 pub fn ran(processor_ms: Size, machine_ms: Size = 0, ending: Ending = :exited(0)) -> Run {
   Run { times: Times { processor_ms, machine_ms }, ending }
+}
+
+// Gives these calibrations in turn, and then starts over. Each choice of a CPU is a new one.
+pub type FakeBench { pub calibrations: List<Calibration>, pub given: Size = 0, pub cpu: Int = -1 }
+
+pub FakeBench is Bench {
+  fn choose_cpu(edit self) -> Bench.choose_cpu {
+    @cpu += 1
+    :chosen(@cpu)
+  }
+
+  fn calibrate(edit self, _cpu: Int) -> Calibration {
+    @given += 1
+    @calibrations[(@given - 1) % @calibrations.size]
+  }
 }

@@ -1,0 +1,20 @@
+#!/bin/sh
+# Makes an exercise with the built program, which has to time the real workloads.
+set -eu
+
+"$PROGRAM" new sort.json --limit 1.5s --memory 30 --tolerance 100
+grep -q '"limit_ms": 1500' sort.json
+
+# A workload that the compiler had optimized away would take next to no time.
+for workload in calculation memory; do
+  micros=$(sed -n "s/.*\"${workload}_us\": \([0-9]*\).*/\1/p" sort.json)
+  [ "$micros" -ge 500 ] || { echo "the $workload workload took only $micros us"; exit 1; }
+done
+
+# An exercise that may have been handed out isn't replaced.
+cp sort.json handed-out.json
+code=0
+"$PROGRAM" new sort.json --limit 9s --memory 30 --tolerance 100 2> err || code=$?
+[ "$code" = 2 ]
+grep -q exists err
+cmp sort.json handed-out.json
