@@ -1,0 +1,110 @@
+// Looks at a tree of running processes, through /proc.
+import io
+import unix { Process }
+
+// Linux gives processor times in hundredths of a second, whatever its own clock's rate.
+pub const ms_per_tick = 10
+
+// `sleeps` counts the times that it has gone to sleep. So if two looks find it asleep with the same
+// count, it didn't run between them.
+pub data Thread { id: Int, is_asleep: Bool, sleeps: Int }
+
+pub data Stat {
+  parent: Int,
+  start_time: Int,  // This tells it from an earlier process that had the same ID.
+  own_ticks: Size,
+  reaped_ticks: Size,  // What was used by the children that it has waited for.
+}
+
+pub data Member { pid: Int, stat: Stat, threads: List<Thread> }
+
+pub data Garbled { file: Text }
+
+// A program chooses its own name, which may hold spaces, parentheses and any other bytes.
+fn parse_stat(contents: [u8]) -> Stat? {
+  (_, after_name) = contents.cut_last(')')
+  fields = (try after_name).words().list()
+  Stat {
+    parent: try field(fields, 4),
+    start_time: try field(fields, 22),
+    own_ticks: try Size.of((try field(fields, 14)) + (try field(fields, 15))),
+    reaped_ticks: try Size.of((try field(fields, 16)) + (try field(fields, 17))),
+  }
+}
+
+// Fields are numbered as in proc(5), where the first one after the name is 3.
+fn field(fields: [[u8]], number: Int) -> Size? {
+  Size.of(try (try fields.get(number - 3)).to_int())
+}
+
+fn parse_thread(id: Int, status: [u8]) -> Thread? {
+  state = try (try status_value(status, "State:")).first()
+  sleeps = try (try status_value(status, "voluntary_ctxt_switches:")).to_int()
+
+  // R is running or waiting for a processor, and D is waiting for a disk. In any other state the
+  // machine isn't what's holding it up.
+  Thread { id, is_asleep: state is not 'R' | 'D', sleeps }
+}
+
+fn status_value(status: [u8], label: Str) -> [u8]? {
+  for line in status.split('\n') {
+    if line.strip_prefix(label) is some(value) { return value.trim() }
+  }
+
+  none
+}
+
+// Reads something in the folder of a process or a thread, which may end at any moment. Returns none
+// if it has. If it ends during the read, the reason for the failure isn't always `missing`.
+fn unless_gone<T: Owned>(folder: Path, look: fn() -> T fails io.Error) -> T? {
+  look() catch e {
+    if e.reason is :missing or not io.exists(folder) { return none }
+    fail e
+  }
+}
+
+fn read_in(folder: Path, name: Str) -> List<u8>? {
+  unless_gone(folder, () => io.read("{folder}/{name}"))
+}
+
+pub fn stat(pid: Int) -> Stat? {
+  parse_stat(try read_in("/proc/{pid}", "stat")) else fail Garbled { file: "/proc/{pid}/stat" }
+}
+
+// Also adds its children to `found`.
+fn look_at(pid: Int, edit found: List<Int>) -> Member? {
+  var member = Member { pid, stat: try stat(pid), threads: [] }
+  for name in try unless_gone("/proc/{pid}", () => io.list_names("/proc/{pid}/task")) {
+    id = name.to_int() else fail Garbled { file: "/proc/{pid}/task" }
+    folder: Path = "/proc/{pid}/task/{id}"
+    status = read_in(folder, "status") else continue
+    member.threads.push(parse_thread(id, status)
+      else fail Garbled { file: "/proc/{pid}/task/{id}/status" })
+
+    children = read_in(folder, "children") else continue
+    for child in children.words() {
+      found.push(child.to_int() else fail Garbled { file: "/proc/{pid}/task/{id}/children" })
+    }
+  }
+
+  member
+}
+
+// Returns `root` and its descendants. A parent is read before its children, so a child that ends
+// meanwhile may be missed, but is never counted both by itself and in its parent's `reaped_ticks`.
+pub fn tree(root: Int) -> List<Member> {
+  var members = List<Member>(), pending: List<Int> = [root], seen = Set<Int>()
+  while pending.pop() is some(pid) {
+    if seen.has(pid) { continue }
+    seen.add(pid)
+    if look_at(pid, edit pending) is some(member) { members.push(member) }
+  }
+
+  members
+}
+
+// Fails on a kernel that doesn't list children, where every tree would seem to be just its root.
+pub fn check_support() {
+  pid = Process.pid()
+  _ = io.read("/proc/{pid}/task/{pid}/children")
+}

@@ -1,0 +1,54 @@
+import system { FakeDisk }
+
+const numbers = "S 7 9 9 0 -1 4194304 135 46 0 0 11 2 30 4 20 0 1 0 16637 2654208 382\n"
+
+test "a program can't forge its times by its name" {
+  name = each(copy "sort".bytes, copy "a) R 1 1 1 1 1".bytes, [0xff, '\n', ')'])
+  expect parse_stat(concat(["9 (", name, ") ", numbers]))
+    == Stat { parent: 7, start_time: 16_637, own_ticks: 13, reaped_ticks: 34 }
+}
+
+test "a line that's cut short isn't taken for a process" {
+  expect parse_stat(each("", "9 (sort", "9 (sort) S 7 9")) is none
+}
+
+fn status(state: Str) -> Text {
+  "Name:\tState: R\nState:\t{state}\nvoluntary_ctxt_switches:\t5\nnonvoluntary_ctxt_switches:\t8\n"
+}
+
+test "a thread that wants a processor or a disk isn't asleep" {
+  expect parse_thread(9, status(each("R (running)", "D (disk sleep)")))
+    == Thread { id: 9, is_asleep: false, sleeps: 5 }
+}
+
+test "a thread that's sleeping, stopped or finished is asleep" {
+  expect parse_thread(9, status(each("S (sleeping)", "T (stopped)", "Z (zombie)")))
+    == Thread { id: 9, is_asleep: true, sleeps: 5 }
+}
+
+// Each thread is given as its process, its own ID and its children.
+fn proc_with(threads: [(Int, Int, Str)]) -> FakeDisk {
+  var disk = FakeDisk.new()
+  for (pid, id, children) in threads {
+    disk.files["/proc/{pid}/stat"] = concat(["{pid} (sort) ", numbers])
+    disk.files["/proc/{pid}/task/{id}/status"] = status("S (sleeping)").into_bytes()
+    disk.files["/proc/{pid}/task/{id}/children"] = copy children.bytes
+  }
+
+  disk
+}
+
+// Process 40 has just ended, 30 is listed by two parents, and 50 is somebody else's.
+test "a tree has every thread's descendants, once each"
+    with Fs, Disk, FileInfo, FileControl = proc_with([
+      (10, 10, "20 "),
+      (10, 11, "30 40 "),
+      (20, 20, "30 "),
+      (30, 30, ""),
+      (50, 50, ""),
+    ]) {
+  members = tree(10)
+  expect members.map(member => member.pid).sorted() == [10, 20, 30]
+  expect members[0].threads.map(thread => thread.id) == [10, 11]
+  expect tree(40).is_empty()
+}
