@@ -1,0 +1,120 @@
+// Runs the student's program, and stops it if it goes over its budget.
+import exec
+import io
+import tasks
+import ./bench { Trouble }
+import ./budget { Budget }
+import ./processes
+import ./run { Ending, Overrun, Run }
+import ./stopwatch { Stopwatch }
+
+const look_every = 10ms
+
+// Killing a program takes a moment, unless it's caught in a disk or a network share that hangs.
+const time_to_die = 30s
+
+pub port Student {
+  run(cpu: Int, budget: Budget) within forever -> ran(Run) | failed(Trouble)
+}
+
+// Every attempt opens the files again, so it reads the same input and replaces the last one's
+// output. A stream that has no file is /dev/null.
+pub data Program { words: List<Text>, input: Path?, output: Path?, errors: Path? }
+
+pub Program is Student {
+  fn run(self, cpu: Int, budget: Budget) -> Student.run {
+    run = @measure(cpu, budget) catch failure {
+      return :failed(match failure {
+        Trouble(trouble) => trouble
+        io.Error { reason: :canceled, .. } => bench.interrupted()
+        io.Error(e) => Trouble { reason: "couldn't watch the program: {e}" }
+        processes.Garbled(e) => Trouble { reason: "couldn't make sense of {e.file}" }
+      })
+    }
+
+    :ran(run)
+  }
+}
+
+fn stream(file: Path?, mode: exec.OpenMode) -> exec.Stdio {
+  if file is some(path) { :file(path, mode) } else { :discard }
+}
+
+// In a tree, a keeper process stands above the program. It adopts the program's orphans, so their
+// time is counted too, and kills them all when the program or the grader ends.
+fn Program.start(self, cpu: Int) -> exec.Child {
+  options = exec.Start {
+    input: stream(@input, :read),
+    output: stream(@output, :truncate),
+    error: stream(@errors, :truncate),
+    group: :tree(0s),
+    cpus: [cpu],
+  }
+
+  match exec.start(exec.any_command(@words), options) {
+    :started(child) => child
+    :not_runnable => fail Trouble {
+      reason: "the program is neither a binary nor a script with a #! line",
+    }
+    :failed(:canceled) => fail bench.interrupted()
+    :failed(cause) => fail Trouble { reason: "couldn't start the program: {cause}" }
+  }
+}
+
+// Leaves the child's exit status, since its processor time can only be read until that's collected.
+fn ends_within(child: exec.Child, time: Duration) -> Bool {
+  has_ended = tasks.limit_waits(time, () => Exec.wait_without_reaping(child)) is :exited
+  if not has_ended and tasks.is_canceled() { fail bench.interrupted() }
+  has_ended
+}
+
+// Returns none if the program ends by itself.
+fn watch(
+  child: exec.Child,
+  budget: Budget,
+  started: MonotonicTime,
+  edit stopwatch: Stopwatch,
+) -> Overrun? {
+  // There's no keeper to find if the program has already ended.
+  keeper = processes.stat(Exec.pid(child))?.parent
+  while not ends_within(child, look_every) {
+    elapsed = Clock.monotonic() - started
+    if keeper is some(root) { stopwatch.look(elapsed, () => processes.tree(root)) }
+    if budget.overrun(stopwatch.times(elapsed)) is some(overrun) { return overrun }
+  }
+
+  none
+}
+
+fn Program.measure(self, cpu: Int, budget: Budget) -> Run {
+  processes.check_support()
+  child = @start(cpu)
+  started = Clock.monotonic()
+  var stopwatch = Stopwatch()
+  overrun = watch(child, budget, started, edit stopwatch)
+  if overrun is not none {
+    // This can fail because the program has just ended, so it's the wait that decides.
+    _ = Exec.signal(child, :kill, group: false)
+    if not ends_within(child, time_to_die) {
+      fail Trouble { reason: "the program couldn't be stopped" }
+    }
+  }
+
+  elapsed = Clock.monotonic() - started
+  :ok(user_us, system_us, _) = Exec.resource_usage(child)
+    else fail Trouble { reason: "the system didn't give the program's processor time" }
+  stopwatch.used_at_least((user_us + system_us) / 1000)
+
+  ending: Ending = match exec.wait_for_end(child) {
+    :exited(code) => :exited(code)
+    :killed(signal) => if overrun is some(allowance) {
+      :stopped(allowance)
+    } else {
+      :killed(signal)
+    }
+    :timed_out => fail bench.interrupted()
+    :gone => panic("nothing else waits for the program")
+  }
+
+  Run { times: stopwatch.times(elapsed), ending }
+}
