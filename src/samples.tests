@@ -1,8 +1,10 @@
 // Values that several modules' tests share.
 import ./bench { Bench }
+import ./budget { Budget }
 import ./calibration { Calibration, Micros }
 import ./exercise { Exercise }
 import ./run { Ending, Run, Times }
+import ./student { Student }
 
 pub fn timed(calculation_us: Micros, memory_us: Micros) -> Calibration {
   Calibration { calculation_us, memory_us }
@@ -36,5 +38,15 @@ pub FakeBench is Bench {
   fn calibrate(edit self, _cpu: Int) -> Calibration {
     @given += 1
     @calibrations[(@given - 1) % @calibrations.size]
+  }
+}
+
+// Gives these runs in turn, and then starts over.
+pub type FakeStudent { pub runs: List<Run>, pub given: Size = 0 }
+
+pub FakeStudent is Student {
+  fn run(edit self, _cpu: Int, _budget: Budget) -> Student.run {
+    @given += 1
+    :ran(@runs[(@given - 1) % @runs.size])
   }
 }

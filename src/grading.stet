@@ -1,0 +1,75 @@
+// Makes attempts until one gives a verdict, or the exercise allows no more.
+import ./bench { Bench, Trouble }
+import ./budget { Budget }
+import ./calibration
+import ./exercise { Exercise }
+import ./student { Student }
+import ./verdict { Trial, Verdict }
+
+// An attempt is abandoned if something couldn't be measured, or the grader was interrupted.
+pub type Attempt = measured(cpu: Int, trial: Trial) | abandoned(Trouble)
+
+pub fn Attempt.verdict(self, exercise: Exercise) -> Verdict {
+  match self {
+    :measured(_, trial) => verdict.judge(exercise, trial).verdict
+    :abandoned(_) => :unable_to_judge
+  }
+}
+
+pub fn Attempt.is_worth_repeating(self, exercise: Exercise) -> Bool {
+  self is :measured(_, trial) and verdict.judge(exercise, trial).is_worth_repeating
+}
+
+fn measure(exercise: Exercise) -> Attempt {
+  cpu = bench.choose_cpu()
+  before = Bench.calibrate(cpu)
+  run = match Student.run(cpu, Budget(exercise, before)) {
+    :ran(finished) => finished
+    :failed(trouble) => fail trouble
+    :timed_out | :canceled | :malformed => fail bench.interrupted()
+  }
+
+  :measured(cpu, Trial { before, run, after: Bench.calibrate(cpu) })
+}
+
+fn attempt(exercise: Exercise) -> Attempt {
+  claim Student.run.calls.size <= 1
+
+  measure(exercise) catch trouble { :abandoned(trouble) }
+}
+
+pub type Attempts = List<Attempt> where it.size > 0
+
+pub fn grade(exercise: Exercise) -> Attempts {
+  // The program runs no more often than the exercise allows, and every attempt is returned.
+  claim Student.run.calls.size <= result.size <= exercise.max_attempts
+  claim attempt.calls.size == result.size
+
+  // A verdict is never thrown away for another try, and a disturbed run is repeated if it may be.
+  claim every earlier in result[..result.size - 1] { earlier.is_worth_repeating(exercise) }
+  claim result.size == exercise.max_attempts
+    or not result[result.size - 1].is_worth_repeating(exercise)
+
+  var attempts = List<Attempt>()
+  loop {
+    invariant Student.run.calls.size <= attempts.size < exercise.max_attempts
+    invariant attempt.calls.size == attempts.size
+    invariant every earlier in attempts { earlier.is_worth_repeating(exercise) }
+
+    latest = attempt(exercise)
+    attempts.push(latest)
+    if attempts.size == exercise.max_attempts or not latest.is_worth_repeating(exercise) {
+      return attempts
+    }
+  }
+}
+
+// The last attempt decides.
+pub fn final_verdict(exercise: Exercise, attempts: Attempts) -> Verdict {
+  claim if result == :too_slow {
+    attempts[attempts.size - 1] is :measured(_, trial)
+      and calibration.are_within(trial.before, trial.after, exercise.tolerance_percent)
+  }
+
+  attempts[attempts.size - 1].verdict(exercise)
+}

@@ -1,0 +1,72 @@
+import ./samples { FakeBench, FakeStudent, ran, sorting, timed }
+
+with Bench = FakeBench { calibrations: [timed(5000, 8000)] },
+  Student = FakeStudent { runs: [ran(1000)] }
+
+fn outcome(exercise: Exercise = sorting()) -> (Verdict, Int) {
+  attempts = grade(exercise)
+  (final_verdict(exercise, attempts), attempts.size)
+}
+
+test "a clear result takes one attempt" {
+  (run, expected) = each(
+    (ran(1000), Verdict.within_time),
+    (ran(2100), Verdict.too_slow),
+    (ran(5, ending: :stopped(:asleep)), Verdict.stuck_waiting),
+    (ran(5, ending: :exited(1)), Verdict.unable_to_judge),
+  )
+  Student.runs = [run]
+  expect outcome() == (expected, 1)
+}
+
+test "a borderline run that was crowded gets another chance" {
+  Student.runs = [ran(2100, machine_ms: 2000), ran(1900)]
+  expect outcome() == (:within_time, 2)
+}
+
+test "a slow program is too slow once the computer settles" {
+  Bench.calibrations = [timed(5000, 8000), timed(9000, 8000), timed(5000, 8000), timed(5000, 8000)]
+  Student.runs = [ran(9000)]
+  expect outcome() == (:too_slow, 2)
+}
+
+test "a computer that never settles is given up on at the cap" {
+  Bench.calibrations = [timed(5000, 8000), timed(9000, 8000)]
+  Student.runs = [ran(9000)]
+  max_attempts = each(1, 3, 100)
+  expect outcome(Exercise { ..sorting(), max_attempts }) == (:unable_to_judge, max_attempts)
+  expect Student.run.calls.size == max_attempts
+}
+
+test "each attempt keeps to one CPU, and has calibrations and a budget of its own" {
+  Bench.calibrations = [
+    timed(5000, 8000),
+    timed(9000, 8000),
+    timed(15_000, 24_000),
+    timed(15_001, 24_000),
+  ]
+  Student.runs = [ran(2700), ran(5000)]
+  expect grade(sorting()) == [
+    Attempt.measured(0, Trial {
+      before: timed(5000, 8000),
+      run: ran(2700),
+      after: timed(9000, 8000),
+    }),
+    :measured(1, Trial {
+      before: timed(15_000, 24_000),
+      run: ran(5000),
+      after: timed(15_001, 24_000),
+    }),
+  ]
+  expect Bench.calibrate.calls.map(call => call.args.cpu) == [0, 0, 1, 1]
+  expect Student.run.calls.map(call => (call.args.cpu, call.args.budget.processor_ms))
+    == [(0, 2750), (1, 8250)]
+}
+
+test "an interruption keeps the earlier attempts, and starts no more" {
+  Student.run.answer_next(:ran(ran(2100, machine_ms: 2000)))
+  Student.run.answer_next(:canceled)
+  attempts = grade(sorting())
+  expect attempts is [:measured(_, _), :abandoned(_)]
+  expect final_verdict(sorting(), attempts) == :unable_to_judge
+}
