@@ -1,5 +1,5 @@
 // Decides when to stop a program that hasn't finished.
-import ./calibration { Calibration, Micros, Percent, are_within }
+import ./calibration { Calibration, slowest_agreeing }
 import ./exercise { Exercise }
 import ./limit
 import ./run { Overrun, Times }
@@ -13,27 +13,10 @@ const extra_patience_ms = 2000
 // The most that each of a run's times may be.
 pub data Budget { processor_ms: Int, machine_ms: Int, asleep_ms: Int }
 
-fn slowest_agreeing(time: Micros, tolerance: Percent) -> Micros {
-  claim every other: Micros {
-    if 100 * other <= (100 + tolerance) * time { other <= result }
-  }
-
-  claim result >= time
-
-  min(time * (100 + tolerance) / 100, calibration.max_micros)
-}
-
-fn worst_case(before: Calibration, tolerance: Percent) -> Calibration {
-  Calibration {
-    calculation_us: slowest_agreeing(before.calculation_us, tolerance),
-    memory_us: slowest_agreeing(before.memory_us, tolerance),
-  }
-}
-
 // The limit isn't known until the second calibration, so this allows for the slowest one that could
 // agree with the first, and then for the borderline above that.
 pub fn Budget.new(exercise: Exercise, before: Calibration) -> Budget {
-  longest_limit = limit.scaled_ms(exercise, worst_case(before, exercise.tolerance_percent))
+  longest_limit = limit.scaled_ms(exercise, slowest_agreeing(before, exercise.tolerance_percent))
   processor_ms = verdict.borderline_ms(longest_limit)
   Budget {
     processor_ms,
@@ -64,9 +47,5 @@ pub proof fn never_stopped_too_soon(exercise: Exercise, trial: Trial) {
 
   claim verdict.judge(exercise, trial) is :over_limit | :calibrations_disagree | :slept_too_long
 
-  worst = worst_case(trial.before, exercise.tolerance_percent)
-  limit.slower_is_never_shorter(exercise, worst, calibration.faster(trial.before, trial.after))
-  if are_within(trial.before, trial.after, exercise.tolerance_percent) {
-    limit.slower_is_never_shorter(exercise, worst, calibration.slower(trial.before, trial.after))
-  }
+  verdict.disturbance_buys_no_more_than_the_tolerance(exercise, trial)
 }

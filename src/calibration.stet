@@ -49,3 +49,21 @@ pub fn faster(a: Calibration, b: Calibration) -> Calibration {
     memory_us: min(a.memory_us, b.memory_us),
   }
 }
+
+fn plus_tolerance(time: Micros, tolerance: Percent) -> Micros {
+  claim every other: Micros {
+    if 100 * other <= (100 + tolerance) * time { other <= result }
+  }
+
+  claim result >= time
+
+  min(time * (100 + tolerance) / 100, max_micros)
+}
+
+// The slowest calibration that would still agree with this one.
+pub fn slowest_agreeing(measured: Calibration, tolerance: Percent) -> Calibration {
+  Calibration {
+    calculation_us: plus_tolerance(measured.calculation_us, tolerance),
+    memory_us: plus_tolerance(measured.memory_us, tolerance),
+  }
+}

@@ -29,14 +29,16 @@ pub table Finding       | verdict: Verdict | is_worth_repeating: Bool {
 
 pub data Trial { before: Calibration, run: Run, after: Calibration }
 
-// The limit gives the student the benefit of the slower calibration.
-pub fn Trial.limit_ms(self, exercise: Exercise) -> Int {
-  limit.scaled_ms(exercise, calibration.slower(@before, @after))
+// The calibration that sets the limit. The student gets the benefit of the slower one, but only as
+// far as the tolerance, so that disturbing a calibration can't buy a much longer limit.
+pub fn Trial.counted(self, exercise: Exercise) -> Calibration {
+  best = calibration.faster(@before, @after)
+  ceiling = calibration.slowest_agreeing(best, exercise.tolerance_percent)
+  calibration.faster(calibration.slower(@before, @after), ceiling)
 }
 
-// The least that the limit could be, whichever calibration was the true one.
-pub fn Trial.strictest_limit_ms(self, exercise: Exercise) -> Int {
-  limit.scaled_ms(exercise, calibration.faster(@before, @after))
+pub fn Trial.limit_ms(self, exercise: Exercise) -> Int {
+  limit.scaled_ms(exercise, @counted(exercise))
 }
 
 pub fn Trial.calibrations_agree(self, exercise: Exercise) -> Bool {
@@ -74,17 +76,10 @@ pub fn judge(exercise: Exercise, trial: Trial) -> Finding {
     }
   }
 
-  proof limit.slower_is_never_shorter(
-    exercise,
-    calibration.slower(trial.before, trial.after),
-    calibration.faster(trial.before, trial.after),
-  )
-
   run = trial.run
   if run.ending == :stopped(:asleep) { return :slept_too_long }
 
-  agree = trial.calibrations_agree(exercise)
-  limit_ms = if agree { trial.limit_ms(exercise) } else { trial.strictest_limit_ms(exercise) }
+  limit_ms = trial.limit_ms(exercise)
   if run.times.processor_ms <= limit_ms {
     return match run.ending {
       :exited(0) => :within_limit
@@ -93,7 +88,7 @@ pub fn judge(exercise: Exercise, trial: Trial) -> Finding {
     }
   }
 
-  if not agree { return :calibrations_disagree }
+  if not trial.calibrations_agree(exercise) { return :calibrations_disagree }
 
   is_borderline = run.times.processor_ms <= borderline_ms(limit_ms)
   if is_borderline and is_crowded(run.times) { :crowded_near_limit } else { :over_limit }
@@ -106,9 +101,8 @@ pub proof fn too_slow_by_both_calibrations(exercise: Exercise, trial: Trial) {
   claim trial.run.times.processor_ms > limit.scaled_ms(exercise, trial.before)
   claim trial.run.times.processor_ms > limit.scaled_ms(exercise, trial.after)
 
-  slower = calibration.slower(trial.before, trial.after)
-  limit.slower_is_never_shorter(exercise, slower, trial.before)
-  limit.slower_is_never_shorter(exercise, slower, trial.after)
+  limit.slower_is_never_shorter(exercise, trial.counted(exercise), trial.before)
+  limit.slower_is_never_shorter(exercise, trial.counted(exercise), trial.after)
 }
 
 // A longer wait for the machine never turns a verdict against the student.
@@ -130,9 +124,29 @@ pub proof fn slower_trial_has_no_shorter_limit(exercise: Exercise, slow: Trial, 
 
   claim slow.limit_ms(exercise) >= fast.limit_ms(exercise)
 
-  limit.slower_is_never_shorter(
-    exercise,
-    calibration.slower(slow.before, slow.after),
-    calibration.slower(fast.before, fast.after),
-  )
+  limit.slower_is_never_shorter(exercise, slow.counted(exercise), fast.counted(exercise))
+}
+
+// A run that's within time would be on any slower computer too, even an unsteady one.
+pub proof fn slower_never_takes_a_pass_away(exercise: Exercise, slow: Trial, fast: Trial) {
+  require calibration.is_no_faster(slow.before, fast.before)
+  require calibration.is_no_faster(slow.after, fast.after)
+  require slow.run == fast.run, judge(exercise, fast).verdict == :within_time
+
+  claim judge(exercise, slow).verdict == :within_time
+
+  slower_trial_has_no_shorter_limit(exercise, slow, fast)
+}
+
+// However slow one calibration is, the limit stays within what the other one could justify.
+pub proof fn disturbance_buys_no_more_than_the_tolerance(exercise: Exercise, trial: Trial) {
+  spec by_before = calibration.slowest_agreeing(trial.before, exercise.tolerance_percent)
+  spec by_after = calibration.slowest_agreeing(trial.after, exercise.tolerance_percent)
+  claim are_within(trial.before, by_before, exercise.tolerance_percent)
+  claim are_within(trial.after, by_after, exercise.tolerance_percent)
+  claim trial.limit_ms(exercise) <= limit.scaled_ms(exercise, by_before)
+  claim trial.limit_ms(exercise) <= limit.scaled_ms(exercise, by_after)
+
+  limit.slower_is_never_shorter(exercise, by_before, trial.counted(exercise))
+  limit.slower_is_never_shorter(exercise, by_after, trial.counted(exercise))
 }

@@ -35,9 +35,9 @@ test "a run is repeated only if it's both borderline and crowded" {
   expect when_steady(ran(2501, machine_ms: 9000)) == :over_limit
 }
 
-test "when calibrations disagree, a run is within time only if it is by both" {
-  expect when_drifting(ran(2000)) == :within_limit
-  expect when_drifting(ran(each(2001, 4000, 4001, 1_000_000))) == :calibrations_disagree
+test "when calibrations disagree, the slower counts only as far as the tolerance" {
+  expect when_drifting(ran(each(2000, 2001, 2200))) == :within_limit
+  expect when_drifting(ran(each(2201, 4000, 4001, 1_000_000))) == :calibrations_disagree
 }
 
 test "a program that's stopped for sleeping is stuck, however the computer behaved" {
@@ -49,4 +49,10 @@ test "a program that fails can be too slow, but not within time" {
   ending = each(run.Ending.exited(1), :killed(11))
   expect when_steady(ran(5, ending: ending)) == :program_failed
   expect when_steady(ran(2001, ending: ending)) == :over_limit
+}
+
+test "a calibration that's slow enough to disagree doesn't take a pass away" {
+  after = each(timed(5500, 8800), timed(5501, 8800), timed(50_000, 80_000))
+  trial = Trial { before: timed(5000, 8000), run: ran(2200), after }
+  expect judge(sorting(), trial) == :within_limit
 }
