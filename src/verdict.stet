@@ -14,7 +14,12 @@ const crowded_percent = 10
 // Shorter waits than this can't be told from the cost of starting and watching a program.
 const unnoticed_wait_ms = 20
 
-pub type Verdict = within_time | too_slow | stuck_waiting | unable_to_judge
+pub table Verdict | words: Str {
+  within_time     | "within time"
+  too_slow        | "too slow"
+  stuck_waiting   | "stuck waiting"
+  unable_to_judge | "unable to judge"
+}
 
 // What one run showed. `verdict` is what it comes to if no other run follows it.
 pub table Finding       | verdict: Verdict | is_worth_repeating: Bool {
