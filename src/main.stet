@@ -6,11 +6,18 @@ import ./bench { Bench, ThisComputer, Trouble }
 import ./calibration { Percent }
 import ./exercise { AttemptCap, Exercise }
 import ./exercise_file
+import ./grading
 import ./reference
+import ./report
+import ./student { Program, Student }
+import ./verdict { Verdict }
 
 // Scales a student program's time limit to the computer that runs it.
 type Command =
   | new(exercise: cli.File, Terms)  // calibrate the teacher's computer, and write an exercise file
+  | run(exercise: cli.File, program: Words, Streams)  // judge a student's program, given after --
+
+type Words = List<Text> where it.size > 0
 
 type Span = Duration
   where 1ms <= it <= 1h and it.micros() % 1000 == 0, "has to be whole milliseconds, from 1ms to 1h"
@@ -23,7 +30,14 @@ data Terms {
   wait: Span = 5s,           // how long a program may sleep or block
 }
 
+data Streams {
+  input: cli.File?,   // what the program reads in each attempt
+  output: cli.File?,  // where to keep the last attempt's output
+  errors: cli.File?,  // where to keep the last attempt's errors
+}
+
 Command is cli.Cli
+Streams is cli.Cli
 
 Terms is cli.Cli {
   limit as "--limit TIME"
@@ -32,6 +46,13 @@ Terms is cli.Cli {
 }
 
 const unusable_input: u8 = 2
+
+table exit_code_for(decided: Verdict) -> u8 {
+  :within_time     => 0
+  :too_slow        => 3
+  :stuck_waiting   => 4
+  :unable_to_judge => 5
+}
 
 fn create(file: Path, terms: Terms) -> u8 {
   exercise = Exercise {
@@ -47,6 +68,20 @@ fn create(file: Path, terms: Terms) -> u8 {
   0
 }
 
+fn grade(file: Path, words: Words, streams: Streams) -> u8 {
+  exercise = exercise_file.decode(io.read(file))
+  program = Program {
+    words,
+    input: streams.input?.path(),
+    output: streams.output?.path(),
+    errors: streams.errors?.path(),
+  }
+
+  attempts = with Student = program { grading.grade(exercise) }
+  io.write_stdout(report.write(exercise, attempts))
+  exit_code_for(grading.final_verdict(exercise, attempts))
+}
+
 fn complain(exit_code: u8, message: Str) -> u8 {
   io.report(exit_code, "fairlimit: {system.unquoted_line(message)}")
 }
@@ -54,9 +89,11 @@ fn complain(exit_code: u8, message: Str) -> u8 {
 fn perform(command: Command) -> u8 {
   match command {
     :new(file, terms) => create(file.path(), terms)
+    :run(file, words, streams) => grade(file.path(), words, streams)
   } catch failure {
     match failure {
       io.Error(e) => complain(unusable_input, "{e}")
+      exercise_file.Unusable(e) => complain(unusable_input, "can't use the exercise: {e.reason}")
       Trouble(trouble) => complain(unusable_input, trouble.reason)
     }
   }

@@ -1,6 +1,6 @@
 // These tests run the real main on a simulated machine, where nothing takes processor time. So they
 // cover what's refused, and the scripts in test/ cover what's measured.
-import server/scenarios { CommandResult, run_command }
+import server/scenarios { CommandResult, run_command, write_file }
 
 fn with_tool(scene: fn()) { scenarios.run(main, autostart: false, scene) }
 
@@ -17,6 +17,20 @@ test "terms that make no sense are refused" with scenarios {
   with_tool(() => {
     result = run_command("new sort.json {options}")
     expect result.exit_code == 2
+    expect result.stderr.contains(complaint)
+  })
+}
+
+test "there's no verdict without an exercise and a program" with scenarios {
+  (arguments, complaint) = each(
+    ("missing.json -- sort", "no such file"),
+    ("damaged.json -- sort", "can't use the exercise"),
+    ("damaged.json", "PROGRAM"),
+  )
+  with_tool(() => {
+    write_file("damaged.json", `{"workloads": 1`)
+    result = run_command("run {arguments}")
+    expect result is CommandResult { exit_code: 2, stdout: "", .. }
     expect result.stderr.contains(complaint)
   })
 }

@@ -49,6 +49,7 @@ fn Program.start(self, cpu: Int) -> exec.Child {
     error: stream(@errors, :truncate),
     group: :tree(0s),
     cpus: [cpu],
+    input_permit: exec.any_input(),
   }
 
   match exec.start(exec.any_command(@words), options) {

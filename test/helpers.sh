@@ -1,0 +1,27 @@
+# What the scripts share. They run side by side, on any machine, so their exercises have the widest
+# tolerance and plenty of attempts.
+
+# exercise FILE OPTION...
+exercise() {
+  "$PROGRAM" new "$@" --memory 0 --tolerance 100 --attempts 8
+}
+
+fail() {
+  echo "$1"
+  cat report
+  exit 1
+}
+
+# judged CODE VERDICT ARGUMENT... leaves the report in ./report.
+judged() {
+  expected="$1 Verdict: $2"
+  shift 2
+  code=0
+  "$PROGRAM" run "$@" > report || code=$?
+  [ "$code $(tail -n 1 report)" = "$expected" ] || fail "$*: exited with $code, expected $expected"
+}
+
+# reported PATTERN
+reported() {
+  grep -q "$1" report || fail "the report doesn't have: $1"
+}
