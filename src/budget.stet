@@ -10,6 +10,11 @@ import ./verdict { Trial }
 const patience = 10
 const extra_patience_ms = 2000
 
+// While a program runs, its processor time is only known in whole ticks. The exact figure at its
+// end can leave less room for sleep, so a sleeper isn't stopped until it's clearly over its
+// allowance.
+const sleep_margin_ms = 100
+
 // The most that each of a run's times may be.
 pub data Budget { processor_ms: Int, machine_ms: Int, asleep_ms: Int }
 
@@ -21,7 +26,7 @@ pub fn Budget.new(exercise: Exercise, before: Calibration) -> Budget {
   Budget {
     processor_ms,
     machine_ms: patience * processor_ms + extra_patience_ms,
-    asleep_ms: exercise.wait_ms,
+    asleep_ms: exercise.wait_ms + sleep_margin_ms,
   }
 }
 

@@ -2,12 +2,12 @@ import ./samples { sorting, timed }
 
 test "the budget is the limit, with room for the tolerance and the borderline" {
   expect Budget(sorting(), timed(5000, 8000))
-    == Budget { processor_ms: 2750, machine_ms: 29_500, asleep_ms: 5000 }
+    == Budget { processor_ms: 2750, machine_ms: 29_500, asleep_ms: 5100 }
 }
 
 test "a slow computer gets more processor time, but no more sleep" {
   expect Budget(sorting(), timed(15_000, 24_000))
-    == Budget { processor_ms: 8250, machine_ms: 84_500, asleep_ms: 5000 }
+    == Budget { processor_ms: 8250, machine_ms: 84_500, asleep_ms: 5100 }
 }
 
 test "a program may use all of each allowance, and no more" {

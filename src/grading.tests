@@ -1,4 +1,4 @@
-import ./samples { FakeBench, FakeStudent, ran, sorting, timed }
+import ./samples { FakeBench, FakeStudent, ran, sorting, stopped_asleep, timed }
 
 with Bench = FakeBench { calibrations: [timed(5000, 8000)] },
   Student = FakeStudent { runs: [ran(1000)] }
@@ -12,7 +12,7 @@ test "a clear result takes one attempt" {
   (run, expected) = each(
     (ran(1000), Verdict.within_time),
     (ran(2100), Verdict.too_slow),
-    (ran(5, ending: :stopped(:asleep)), Verdict.stuck_waiting),
+    (stopped_asleep(5001), Verdict.stuck_waiting),
     (ran(5, ending: :exited(1)), Verdict.unable_to_judge),
   )
   Student.runs = [run]

@@ -1,6 +1,6 @@
 import ./bench
 import ./run { Run }
-import ./samples { ran, sorting, timed }
+import ./samples { ran, sorting, stopped_asleep, timed }
 
 test "a report shows each attempt's arithmetic" {
   disturbed = Trial {
@@ -46,7 +46,6 @@ fn on_teachers_computer(run: Run) -> Attempt {
 }
 
 test "a report says how the run ended, and why it got its verdict" {
-  sleeper = Run { times: Times { asleep_ms: 5010 }, ending: :stopped(:asleep) }
   (run, ending, finding, words) = each(
     (
       ran(2760, ending: :stopped(:processor)),
@@ -55,7 +54,7 @@ test "a report says how the run ended, and why it got its verdict" {
       "too slow",
     ),
     (
-      sleeper,
+      stopped_asleep(5010),
       "stopped, after sleeping too long",
       "5.010 s asleep > the 5.000 s that the exercise allows",
       "stuck waiting",

@@ -26,6 +26,10 @@ pub fn ran(processor_ms: Size, machine_ms: Size = 0, ending: Ending = :exited(0)
   Run { times: Times { processor_ms, machine_ms }, ending }
 }
 
+pub fn stopped_asleep(asleep_ms: Size) -> Run {
+  Run { times: Times { processor_ms: 5, asleep_ms }, ending: :stopped(:asleep) }
+}
+
 // Gives these calibrations in turn, and then starts over. Each choice of a CPU is a new one.
 pub type FakeBench { pub calibrations: List<Calibration>, pub given: Size = 0, pub cpu: Int = -1 }
 

@@ -66,7 +66,8 @@ pub fn judge(exercise: Exercise, trial: Trial) -> Finding {
   // Too slow takes calibrations that agree, and processor time that's over the limit.
   claim if verdict == :too_slow { is_steady and used > allowed }
   claim if verdict == :within_time { trial.run.ending == :exited(0) and used <= allowed }
-  claim (verdict == :stuck_waiting) == (trial.run.ending == :stopped(:asleep))
+  claim (verdict == :stuck_waiting)
+    == (trial.run.ending == :stopped(:asleep) and trial.run.times.asleep_ms > exercise.wait_ms)
 
   // A steady computer does give verdicts, and a borderline run that was crowded is repeated.
   claim if is_steady and trial.run.ending == :exited(0) {
@@ -82,7 +83,9 @@ pub fn judge(exercise: Exercise, trial: Trial) -> Finding {
   }
 
   run = trial.run
-  if run.ending == :stopped(:asleep) { return :slept_too_long }
+  if run.ending == :stopped(:asleep) and run.times.asleep_ms > exercise.wait_ms {
+    return :slept_too_long
+  }
 
   limit_ms = trial.limit_ms(exercise)
   if run.times.processor_ms <= limit_ms {
@@ -115,6 +118,7 @@ pub proof fn waiting_is_never_blamed(exercise: Exercise, quiet: Trial, busy: Tri
   require busy.before == quiet.before, busy.after == quiet.after
   require busy.run.ending == quiet.run.ending
   require busy.run.times.processor_ms == quiet.run.times.processor_ms
+  require busy.run.times.asleep_ms == quiet.run.times.asleep_ms
   require busy.run.times.machine_ms >= quiet.run.times.machine_ms
 
   spec was = judge(exercise, quiet).verdict

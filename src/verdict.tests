@@ -1,4 +1,4 @@
-import ./samples { ran, sorting, timed }
+import ./samples { ran, sorting, stopped_asleep, timed }
 
 // The computer is just as fast as the teacher's, so the limit is 2 s.
 fn when_steady(run: Run) -> Finding {
@@ -41,8 +41,12 @@ test "when calibrations disagree, the slower counts only as far as the tolerance
 }
 
 test "a program that's stopped for sleeping is stuck, however the computer behaved" {
-  expect when_steady(ran(5, ending: :stopped(:asleep))) == :slept_too_long
-  expect when_drifting(ran(5, ending: :stopped(:asleep))) == :slept_too_long
+  expect when_steady(stopped_asleep(5001)) == :slept_too_long
+  expect when_drifting(stopped_asleep(5001)) == :slept_too_long
+}
+
+test "a program isn't stuck if its final times show that it kept to its allowance" {
+  expect when_steady(stopped_asleep(5000)) == :stopped_early
 }
 
 test "a program that fails can be too slow, but not within time" {
