@@ -7,6 +7,7 @@ import ./calibration { Percent }
 import ./exercise { AttemptCap, Exercise }
 import ./exercise_file
 import ./grading
+import ./redirects { Redirects }
 import ./reference
 import ./report
 import ./student { Program, Student }
@@ -70,13 +71,14 @@ fn create(file: Path, terms: Terms) -> u8 {
 
 fn grade(file: Path, words: Words, streams: Streams) -> u8 {
   exercise = exercise_file.decode(io.read(file))
-  program = Program {
-    words,
+  redirects = Redirects {
     input: streams.input?.path(),
     output: streams.output?.path(),
     errors: streams.errors?.path(),
   }
 
+  redirects.check(file)
+  program = Program { words, redirects }
   attempts = with Student = program { grading.grade(exercise) }
   io.write_stdout(report.write(exercise, attempts))
   exit_code_for(grading.final_verdict(exercise, attempts))

@@ -1,6 +1,7 @@
 // These tests run the real main on a simulated machine, where nothing takes processor time. So they
 // cover what's refused, and the scripts in test/ cover what's measured.
-import server/scenarios { CommandResult, run_command, write_file }
+import server/scenarios { CommandResult, read_file, run_command, write_file }
+import ./samples { sorting }
 
 fn with_tool(scene: fn()) { scenarios.run(main, autostart: false, scene) }
 
@@ -32,5 +33,23 @@ test "there's no verdict without an exercise and a program" with scenarios {
     result = run_command("run {arguments}")
     expect result is CommandResult { exit_code: 2, stdout: "", .. }
     expect result.stderr.contains(complaint)
+  })
+}
+
+test "files that would spoil a run, or be spoiled by it, are refused" with scenarios {
+  (options, complaint) = each(
+    ("--input missing", "--input has to be an ordinary file"),
+    ("--output sort.json", "--output needs a file of its own"),
+    ("--input numbers --errors ./numbers", "--errors needs a file of its own"),
+    ("--output numbers --errors numbers", "--errors needs a file of its own"),
+  )
+  with_tool(() => {
+    write_file("sort.json", exercise_file.encode(sorting()))
+    write_file("numbers", "3 1 2")
+    result = run_command("run sort.json {options} -- sort")
+    expect result is CommandResult { exit_code: 2, stdout: "", .. }
+    expect result.stderr.contains(complaint)
+    expect read_file("sort.json") == exercise_file.encode(sorting())
+    expect read_file("numbers") == "3 1 2"
   })
 }

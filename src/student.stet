@@ -5,6 +5,7 @@ import tasks
 import ./bench { Trouble }
 import ./budget { Budget }
 import ./processes
+import ./redirects { Redirects }
 import ./run { Ending, Overrun, Run }
 import ./stopwatch { Stopwatch }
 
@@ -17,9 +18,7 @@ pub port Student {
   run(cpu: Int, budget: Budget) within forever -> ran(Run) | failed(Trouble)
 }
 
-// Every attempt opens the files again, so it reads the same input and replaces the last one's
-// output. A stream that has no file is /dev/null.
-pub data Program { words: List<Text>, input: Path?, output: Path?, errors: Path? }
+pub data Program { words: List<Text>, redirects: Redirects }
 
 pub Program is Student {
   fn run(self, cpu: Int, budget: Budget) -> Student.run {
@@ -44,9 +43,9 @@ fn stream(file: Path?, mode: exec.OpenMode) -> exec.Stdio {
 // time is counted too, and kills them all when the program or the grader ends.
 fn Program.start(self, cpu: Int) -> exec.Child {
   options = exec.Start {
-    input: stream(@input, :read),
-    output: stream(@output, :truncate),
-    error: stream(@errors, :truncate),
+    input: stream(@redirects.input, :read),
+    output: stream(@redirects.output, :truncate),
+    error: stream(@redirects.errors, :truncate),
     group: :tree(0s),
     cpus: [cpu],
     input_permit: exec.any_input(),

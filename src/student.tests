@@ -18,7 +18,7 @@ with Exec, Scripts = FakeExec.new(),
   Fs, Disk, FileInfo, FileControl = bare_proc()
 
 fn run_on_cpu_2() -> Student.run {
-  program = Program { words: ["sort", "-n"], input: none, output: none, errors: none }
+  program = Program { words: ["sort", "-n"], redirects: Redirects {} }
   program.run(2, Budget { processor_ms: 1000, machine_ms: 3000, asleep_ms: 2000 })
 }
 
