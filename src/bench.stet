@@ -36,6 +36,7 @@ fn keep_to(allowed: [Int]) {
 pub ThisComputer is Bench {
   fn choose_cpu(self) -> Bench.choose_cpu {
     cpu = cpus.choose() catch e {
+      if e.reason is :canceled { return :failed(interrupted()) }
       return :failed(Trouble { reason: "couldn't choose a CPU: {e}" })
     }
 

@@ -1,7 +1,9 @@
 // The fairlimit command.
 import cli
 import io
+import sockets
 import system
+import tasks
 import ./bench { Bench, ThisComputer, Trouble }
 import ./calibration { Percent }
 import ./exercise { AttemptCap, Exercise }
@@ -46,6 +48,9 @@ Terms is cli.Cli {
   tolerance as "--tolerance PERCENT"
 }
 
+// A signal isn't noticed during a calibration, which can take seconds on a slow computer.
+const time_to_report = 30s
+
 const unusable_input: u8 = 2
 
 table exit_code_for(decided: Verdict) -> u8 {
@@ -79,8 +84,20 @@ fn grade(file: Path, words: Words, streams: Streams) -> u8 {
 
   redirects.check(file)
   program = Program { words, redirects }
-  attempts = with Student = program { grading.grade(exercise) }
-  io.write_stdout(report.write(exercise, attempts))
+  (exit_code, received) = with Student = program {
+    sockets.until_signal([:int, :term, :hup], time_to_report, () => grade_and_report(exercise))
+  }
+
+  if received is some(signal) { Signals.exit_with_signal(signal) }
+  exit_code
+}
+
+// The attempts are reported even after a signal, so that Ctrl-C doesn't hide one.
+fn grade_and_report(exercise: Exercise) -> u8 {
+  claim Student.run.calls.size <= exercise.max_attempts
+
+  attempts = grading.grade(exercise)
+  tasks.uncanceled(forever, () => io.write_stdout(report.write(exercise, attempts)))
   exit_code_for(grading.final_verdict(exercise, attempts))
 }
 

@@ -1,0 +1,36 @@
+#!/bin/sh
+# Stops the grader while the student's program is running.
+set -eu
+. "$(dirname "$0")/helpers.sh"
+
+exercise sort.json --limit 10s --wait 60s
+
+# Waits for up to 30 s until a command succeeds.
+eventually() {
+  for _ in $(seq 300); do
+    if "$@"; then return; fi
+    sleep 0.1
+  done
+  fail "this never came true: $*"
+}
+
+# interrupt SIGNAL CODE
+interrupt() {
+  rm -f child
+  "$PROGRAM" run sort.json -- sh -c 'sleep 60 & echo $! > child; wait' > report &
+  grader=$!
+  eventually test -s child
+  kill "-$1" "$grader"
+  code=0
+  wait "$grader" || code=$?
+  [ "$code" = "$2" ] || fail "$1 gave exit code $code"
+  eventually test ! -e "/proc/$(cat child)"
+}
+
+interrupt TERM 143
+reported "Attempt 1 of"
+reported "the grader was interrupted"
+reported "Verdict: unable to judge"
+
+# There can't be a report after this, but the program still mustn't live on.
+interrupt KILL 137
