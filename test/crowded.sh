@@ -1,0 +1,35 @@
+#!/bin/sh
+# Grades on one CPU, which other work is fighting for.
+set -eu
+. "$(dirname "$0")/helpers.sh"
+
+cpu=$(sed -n 's/^Cpus_allowed_list:[^0-9]*\([0-9]*\).*/\1/p' /proc/self/status)
+taskset -cp "$cpu" $$ > /dev/null
+
+exercise long.json --limit 1s --wait 100ms
+exercise short.json --limit 100ms
+
+hogs=""
+trap 'kill $hogs' EXIT
+for _ in 1 2 3 4 5 6; do
+  timeout 120 sh -c 'while :; do :; done' &
+  hogs="$hogs $!"
+done
+
+# This uses 0.3 s of processor time, which takes about 2 s here. It's neither too slow nor stuck.
+judged 0 "within time" long.json -- sh -c '
+  while read -r stat < /proc/$$/stat; set -- $stat; [ $((${14} + ${15})) -lt 30 ]; do :; done'
+reported "Processor  *0\.3"
+reported "Waiting  *[1-9][0-9]*\.[0-9]* s for the machine and 0\.0[0-9]* s asleep"
+
+# The first attempt gives way to the other work until it's given up on. Its repeat gets the whole
+# input again, and replaces its output.
+echo "3 1 2" > numbers
+judged 0 "within time" short.json --input numbers --output copy -- sh -c '
+  cat
+  if [ -e runs ]; then echo again >> runs; exit; fi
+  echo first > runs
+  exec nice -n 19 sh -c "while :; do :; done"'
+reported "the machine was too busy"
+[ "$(grep -c '^Attempt' report) $(wc -l < runs)" = "2 2" ] || fail "expected two attempts and runs"
+cmp numbers copy
