@@ -5,15 +5,16 @@ import unix { Process }
 // Linux gives processor times in hundredths of a second, whatever its own clock's rate.
 pub const ms_per_tick = 10
 
-// `sleeps` counts the times that it has gone to sleep. So if two looks find it asleep with the same
-// count, it didn't run between them.
-pub data Thread { id: Int, is_asleep: Bool, sleeps: Int }
+// `busy_ns` is the time that it has spent on a processor or in the queue for one. The kernel adds a
+// wait when it's over, so this is only up to date while the thread is asleep.
+pub data Thread { id: Int, is_asleep: Bool, busy_ns: Size }
 
 pub data Stat {
   parent: Int,
   start_time: Int,  // This tells it from an earlier process that had the same ID.
   own_ticks: Size,
-  reaped_ticks: Size,  // What was used by the children that it has waited for.
+  reaped_ticks: Size,   // What was used by the children that it has waited for.
+  reaped_faults: Size,  // Their page faults, which show even a child that was too brief for a tick.
 }
 
 pub data Member { pid: Int, stat: Stat, threads: List<Thread> }
@@ -29,6 +30,7 @@ fn parse_stat(contents: [u8]) -> Stat? {
     start_time: try field(fields, 22),
     own_ticks: try Size.of((try field(fields, 14)) + (try field(fields, 15))),
     reaped_ticks: try Size.of((try field(fields, 16)) + (try field(fields, 17))),
+    reaped_faults: try field(fields, 11),
   }
 }
 
@@ -37,13 +39,14 @@ fn field(fields: [[u8]], number: Int) -> Size? {
   Size.of(try (try fields.get(number - 3)).to_int())
 }
 
-fn parse_thread(id: Int, status: [u8]) -> Thread? {
+fn parse_thread(id: Int, status: [u8], schedstat: [u8]) -> Thread? {
   state = try (try status_value(status, "State:")).first()
-  sleeps = try (try status_value(status, "voluntary_ctxt_switches:")).to_int()
+  [running, queued, ..] = schedstat.words().list() else return none
+  busy_ns = try Size.of(try (try running.to_int()).checked_add(try queued.to_int()))
 
   // R is running or waiting for a processor, and D is waiting for a disk. In any other state the
   // machine isn't what's holding it up.
-  Thread { id, is_asleep: state is not 'R' | 'D', sleeps }
+  Thread { id, is_asleep: state is not 'R' | 'D', busy_ns }
 }
 
 fn status_value(status: [u8], label: Str) -> [u8]? {
@@ -78,8 +81,9 @@ fn look_at(pid: Int, edit found: List<Int>) -> Member? {
     id = name.to_int() else fail Garbled { file: "/proc/{pid}/task" }
     folder: Path = "/proc/{pid}/task/{id}"
     status = read_in(folder, "status") else continue
-    member.threads.push(parse_thread(id, status)
-      else fail Garbled { file: "/proc/{pid}/task/{id}/status" })
+    schedstat = read_in(folder, "schedstat") else continue
+    thread = parse_thread(id, status, schedstat) else fail Garbled { file: "/proc/{pid}/task/{id}" }
+    member.threads.push(thread)
 
     children = read_in(folder, "children") else continue
     for child in children.words() {
@@ -103,8 +107,10 @@ pub fn tree(root: Int) -> List<Member> {
   members
 }
 
-// Fails on a kernel that doesn't list children, where every tree would seem to be just its root.
+// Fails on a kernel that was built without these files, where every thread would seem to have
+// ended.
 pub fn check_support() {
   pid = Process.pid()
   _ = io.read("/proc/{pid}/task/{pid}/children")
+  _ = io.read("/proc/{pid}/task/{pid}/schedstat")
 }

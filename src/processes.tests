@@ -5,25 +5,27 @@ const numbers = "S 7 9 9 0 -1 4194304 135 46 0 0 11 2 30 4 20 0 1 0 16637 265420
 test "a program can't forge its times by its name" {
   name = each(copy "sort".bytes, copy "a) R 1 1 1 1 1".bytes, [0xff, '\n', ')'])
   expect parse_stat(concat(["9 (", name, ") ", numbers]))
-    == Stat { parent: 7, start_time: 16_637, own_ticks: 13, reaped_ticks: 34 }
+    == Stat { parent: 7, start_time: 16_637, own_ticks: 13, reaped_ticks: 34, reaped_faults: 46 }
 }
 
 test "a line that's cut short isn't taken for a process" {
   expect parse_stat(each("", "9 (sort", "9 (sort) S 7 9")) is none
 }
 
+const schedstat = "700 50 3\n"
+
 fn status(state: Str) -> Text {
   "Name:\tState: R\nState:\t{state}\nvoluntary_ctxt_switches:\t5\nnonvoluntary_ctxt_switches:\t8\n"
 }
 
 test "a thread that wants a processor or a disk isn't asleep" {
-  expect parse_thread(9, status(each("R (running)", "D (disk sleep)")))
-    == Thread { id: 9, is_asleep: false, sleeps: 5 }
+  expect parse_thread(9, status(each("R (running)", "D (disk sleep)")), schedstat)
+    == Thread { id: 9, is_asleep: false, busy_ns: 750 }
 }
 
 test "a thread that's sleeping, stopped or finished is asleep" {
-  expect parse_thread(9, status(each("S (sleeping)", "T (stopped)", "Z (zombie)")))
-    == Thread { id: 9, is_asleep: true, sleeps: 5 }
+  expect parse_thread(9, status(each("S (sleeping)", "T (stopped)", "Z (zombie)")), schedstat)
+    == Thread { id: 9, is_asleep: true, busy_ns: 750 }
 }
 
 // Each thread is given as its process, its own ID and its children.
@@ -32,6 +34,7 @@ fn proc_with(threads: [(Int, Int, Str)]) -> FakeDisk {
   for (pid, id, children) in threads {
     disk.files["/proc/{pid}/stat"] = concat(["{pid} (sort) ", numbers])
     disk.files["/proc/{pid}/task/{id}/status"] = status("S (sleeping)").into_bytes()
+    disk.files["/proc/{pid}/task/{id}/schedstat"] = copy schedstat.bytes
     disk.files["/proc/{pid}/task/{id}/children"] = copy children.bytes
   }
 

@@ -5,13 +5,13 @@
 import ./processes { Member }
 import ./run { Times }
 
-// A program that's found asleep, but has run since the last look, may have just dozed off. So such
-// a look counts for no more than this, however long ago the last one was.
+// The kernel doesn't time every kind of stall. So a program that has run since the last look is
+// taken to have slept for no more than this, however long ago that look was.
 const max_credit = 100ms
 
 pub type Stopwatch {
   last_look: List<Member> = [],
-  last_look_at: Duration = 0s,
+  counted_until: Duration = 0s,
   asleep: Duration = 0s,
   // The processor time of every process that's been seen, by its ID and start time, and their sum.
   ticks_seen: Map<(Int, Int), Size> = Map(),
@@ -25,23 +25,34 @@ fn is_all_asleep(members: [Member]) -> Bool {
   not members.is_empty() and members.all(member => member.threads.all(thread => thread.is_asleep))
 }
 
-// Looks at the program, `elapsed` after it started.
-pub fn Stopwatch.look<E>(edit self, elapsed: Duration, tree: fn() -> List<Member> fails E) {
-  members = tree()
-  interval = elapsed - @last_look_at
-  if is_all_asleep(members) {
-    if members == @last_look {
-      @asleep += interval
-    } else if members == tree() {
-      // Threads are read one at a time, so two that take turns can both be caught asleep. Only a
-      // second look that finds nothing changed shows that they were asleep together.
-      @asleep += min(interval, max_credit)
-    }
-  }
+// This changes when a thread comes or goes, or a child has lived between two looks.
+fn roster(members: [Member]) -> List<(Int, Int)> {
+  members.flat_map(member => member.threads.map(thread => (thread.id, member.stat.reaped_faults)))
+}
 
+fn busy_ns(members: [Member]) -> Int {
+  members.sum(member => member.threads.sum(thread => thread.busy_ns))
+}
+
+// Finding a program asleep doesn't show that it slept for the whole interval: on a shared CPU,
+// that's just when the grader gets a turn. So the time that its threads ran or queued is taken off.
+// One that has ended takes its figures with it, and then nothing is counted.
+fn sleep_between(earlier: [Member], later: [Member], interval: Duration) -> Duration {
+  if not is_all_asleep(later) or roster(later) != roster(earlier) { return 0s }
+  if later == earlier { return interval }
+
+  busy = 1us * (busy_ns(later) - busy_ns(earlier)).ceil_div(1000)
+  (interval - busy).clamp(0s, max_credit)
+}
+
+// Records a look at the program, which took from `began` to `ended`, counting from its start.
+pub fn Stopwatch.look(edit self, take members: List<Member>, began: Duration, ended: Duration) {
+  @asleep += sleep_between(@last_look, members, began - @counted_until)
+
+  // If the figures have changed, they may include what the program did during the look.
+  @counted_until = if members == @last_look { began } else { ended }
   @count_ticks(members)
   @last_look = members
-  @last_look_at = elapsed
 }
 
 // Both totals can only be too low. The first misses processes that lived between two looks, and the

@@ -3,17 +3,20 @@ import ./processes { Stat, Thread }
 fn awake(pid: Int, own_ticks: Size, reaped_ticks: Size = 0, start_time: Int = 1) -> Member {
   Member {
     pid,
-    stat: Stat { parent: 1, start_time, own_ticks, reaped_ticks },
-    threads: [Thread { id: pid, is_asleep: false, sleeps: 0 }],
+    stat: Stat { parent: 1, start_time, own_ticks, reaped_ticks, reaped_faults: 0 },
+    threads: [Thread { id: pid, is_asleep: false, busy_ns: 0 }],
   }
 }
 
-fn asleep(pid: Int, sleeps: Int = 1, reaped_ticks: Size = 0) -> Member {
-  Member { ..awake(pid, 0, reaped_ticks), threads: [Thread { id: pid, is_asleep: true, sleeps }] }
+fn asleep(pid: Int, busy_ms: Size = 0, reaped_ticks: Size = 0) -> Member {
+  Member {
+    ..awake(pid, 0, reaped_ticks),
+    threads: [Thread { id: pid, is_asleep: true, busy_ns: busy_ms * 1_000_000 }],
+  }
 }
 
 fn Stopwatch.see(edit self, elapsed: Duration, members: List<Member>) {
-  @look(elapsed, () => members)
+  @look(members, elapsed, elapsed)
 }
 
 test "time that a ready program doesn't get is the machine's, though its parent sleeps" {
@@ -24,26 +27,63 @@ test "time that a ready program doesn't get is the machine's, though its parent 
 
 test "a long sleep counts in full, even if the looks are far apart" {
   var watch = Stopwatch()
-  watch.see(10ms, [asleep(1)])
+  watch.see(0s, [asleep(1)])
   watch.see(5s, [asleep(1)])
   expect watch.times(5s) == Times { asleep_ms: 5000 }
 }
 
 test "a stall of the grader isn't taken for sleep" {
   var watch = Stopwatch()
-  watch.see(10ms, [asleep(1)])
-  watch.see(5s, [asleep(1, sleeps: 2)])
-  expect watch.times(5s) == Times { asleep_ms: 110, machine_ms: 4890 }
+  watch.see(0s, [asleep(1)])
+  watch.see(5s, [asleep(1, busy_ms: 1)])
+  expect watch.times(5s) == Times { asleep_ms: 100, machine_ms: 4900 }
 }
 
 test "processes that take turns aren't asleep" {
-  var watch = Stopwatch(), turns = 0
-  watch.look(10ms, () => {
-    turns += 1
-    [asleep(1, turns), asleep(2, turns)]
-  })
-
+  var watch = Stopwatch()
+  watch.see(0s, [asleep(1), asleep(2)])
+  watch.see(10ms, [asleep(1, busy_ms: 5), asleep(2, busy_ms: 5)])
   expect watch.times(10ms) == Times { machine_ms: 10 }
+}
+
+test "a parent isn't asleep while a child that has since ended may have been queuing" {
+  var watch = Stopwatch(), parent = asleep(1)
+  watch.see(0s, [parent, awake(2, 0)])
+  watch.see(10ms, [parent])
+  parent.stat.reaped_faults = 80  // This child was never seen.
+  watch.see(20ms, [parent])
+  expect watch.times(20ms) == Times { machine_ms: 20 }
+}
+
+// A look has three moments, and the program carries on between them.
+type Event = naps(u8) | queues(u8) | look_advances
+
+test "however the looks fall, queuing is never taken for sleep" (events: List<Event>) {
+  var watch = Stopwatch(), slept_ms = 0, queued_ms = 0
+  var moments = 0, began = 0s, seen = asleep(1)
+  for event in events {
+    now = Duration.from_ms(slept_ms + queued_ms)
+    match event {
+      :naps(ms) => slept_ms += ms
+      :queues(ms) => queued_ms += ms
+      :look_advances => {
+        match moments % 3 {
+          0 => began = now
+          1 => seen = asleep(1, busy_ms: queued_ms)
+          else => watch.look([seen], began, now)
+        }
+
+        moments += 1
+        expect watch.times(now).asleep_ms <= slept_ms
+      }
+    }
+  }
+}
+
+test "a program that's only ever seen asleep isn't blamed for its queuing" {
+  var watch = Stopwatch()
+  for look in 0..=100 { watch.see(10ms * look, [asleep(1, busy_ms: 8 * look)]) }
+  expect watch.times(1s) == Times { asleep_ms: 200, machine_ms: 800 }
 }
 
 test "a program that can't be seen isn't asleep" {

@@ -79,7 +79,11 @@ fn watch(
   keeper = processes.stat(Exec.pid(child))?.parent
   while not ends_within(child, look_every) {
     elapsed = Clock.monotonic() - started
-    if keeper is some(root) { stopwatch.look(elapsed, () => processes.tree(root)) }
+    if keeper is some(root) {
+      members = processes.tree(root)
+      stopwatch.look(members, elapsed, Clock.monotonic() - started)
+    }
+
     if budget.overrun(stopwatch.times(elapsed)) is some(overrun) { return overrun }
   }
 

@@ -9,6 +9,7 @@ import ./run { Times }
 fn bare_proc() -> FakeDisk {
   var disk = FakeDisk.new()
   disk.files["/proc/4242/task/4242/children"] = []
+  disk.files["/proc/4242/task/4242/schedstat"] = []
   disk
 }
 
@@ -48,8 +49,8 @@ test "a file that isn't a program is trouble, and not a run" {
   expect run_on_cpu_2() is :failed(_)
 }
 
-test "nothing is run on a kernel that doesn't list children" {
-  Fs.files.clear()
+test "nothing is run on a kernel that doesn't list children, or time its queues" {
+  _ = Fs.files.swap_remove("/proc/4242/task/4242/{each("children", "schedstat")}")
   expect run_on_cpu_2() is :failed(_)
   expect Exec.calls.is_empty()
 }

@@ -8,19 +8,26 @@ taskset -cp "$cpu" $$ > /dev/null
 
 exercise long.json --limit 1s --wait 100ms
 exercise short.json --limit 100ms
+exercise naps.json --limit 3s --wait 1s
 
 hogs=""
 trap 'kill $hogs' EXIT
-for _ in 1 2 3 4 5 6; do
-  timeout 120 sh -c 'while :; do :; done' &
+for _ in 1 2 3 4 5 6 7 8 9; do
+  timeout 300 sh -c 'while :; do :; done' &
   hogs="$hogs $!"
 done
 
-# This uses 0.3 s of processor time, which takes about 2 s here. It's neither too slow nor stuck.
+# This uses 0.3 s of processor time, which takes about 3 s here. It's neither too slow nor stuck.
 judged 0 "within time" long.json -- sh -c '
   while read -r stat < /proc/$$/stat; set -- $stat; [ $((${14} + ${15})) -lt 30 ]; do :; done'
 reported "Processor  *0\.3"
 reported "Waiting  *[1-9][0-9]*\.[0-9]* s for the machine and 0\.0[0-9]* s asleep"
+
+# This naps for 0.5 s in all. The grader tends to get its turns during those naps, and mustn't take
+# the queuing between them for more sleep.
+mkfifo silent
+judged 0 "within time" naps.json -- bash -c '
+  for _ in {1..500}; do read -t 0.001 <> silent; for _ in {1..300}; do :; done; done'
 
 # The first attempt gives way to the other work until it's given up on. Its repeat gets the whole
 # input again, and replaces its output.
