@@ -8,6 +8,8 @@
   the reading that's safest for the student. On a noisy computer it costs more repeats.
 - **Does a fast computer get less than the teacher's limit?** Here it does, since otherwise a school
   with new computers would pass slower programs.
+- **Can a run pass when its calibrations disagree?** Here it can. The slower calibration then counts
+  only up to the tolerance above the faster, so that disturbing one buys little.
 
 ## Rules that must always hold
 1. I'm never marked too slow when the two calibrations around my run disagree beyond tolerance.
@@ -16,3 +18,22 @@
 4. Time that I spent waiting for the machine never makes me too slow, or stuck.
 5. I'm never stopped for using the processor while I could still be within time.
 6. Nobody is within time unless their program finished, inside the scaled limit.
+
+## Other rules
+- An attempt's calibrations and program run on one CPU, the quietest. The time of all the program's
+  threads and children is added up, and any that it leaves behind are killed.
+- Slowdowns and the limit are rounded up, to the digits that the report shows.
+- A machine was busy if the run waited for it for over 20 ms, and over 10% of its processor time.
+- Time that can't be shown to be work or sleep counts as waiting for the machine. That includes the
+  disk, part of very short naps, and the moments when a thread or a child starts or ends.
+- A program that spins or polls while it waits is using the processor, so it can be too slow.
+- A program is stopped 25% past the longest limit that its first calibration could lead to, after
+  waiting for the machine for ten times that plus 2 s, or 0.1 s past its allowance for sleep.
+- The allowance for sleep isn't scaled.
+- The last attempt decides. A program that fails inside its limit, or can't be started, isn't repeated.
+- After SIGINT, SIGTERM or SIGHUP, the attempts so far are reported, and the grader ends by that signal.
+- `--input`, `--output` and `--errors` have to be ordinary files, and different from each other. An
+  output can't be the exercise file.
+- `--limit` and `--wait` go from 1 ms to an hour, and `--attempts` from 1 to 100.
+- `new` never replaces a file. It gives up if no two calibrations in a row agree, out of eight.
+- An exercise file that was made with another version of the workloads is refused.
