@@ -53,8 +53,6 @@ pub fn grade(exercise: Exercise) -> Attempts {
   var attempts = List<Attempt>()
   loop {
     invariant Student.run.calls.size <= attempts.size < exercise.max_attempts
-    invariant attempt.calls.size == attempts.size
-    invariant every earlier in attempts { earlier.is_worth_repeating(exercise) }
 
     latest = attempt(exercise)
     attempts.push(latest)

@@ -51,13 +51,19 @@ pub proof fn rounding_never_costs_the_student(exercise: Exercise, here: Calibrat
   spec calculation = slowdown(here.calculation_us, reference.calculation_us)
   spec memory = slowdown(here.memory_us, reference.memory_us)
   spec blend = (100 - share) * calculation + share * memory
+
+  // The calculation's slowdown was rounded up.
   scale_both(
     1000 * here.calculation_us,
     calculation * reference.calculation_us,
     (100 - share) * reference.memory_us,
   )
+
+  // So was the memory's.
   scale_both(1000 * here.memory_us, memory * reference.memory_us, share * reference.calculation_us)
-  prove 1000 * exact <= blend * both
+  prove 1000 * exact <= blend * both  // So their blend is at least the exact one.
+
+  // The limit is the teacher's times that blend, rounded up again.
   scale_both(1000 * exact, blend * both, exercise.limit_ms)
   scale_both(exercise.limit_ms * blend, 100_000 * scaled_ms(exercise, here), both)
 }

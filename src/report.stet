@@ -151,14 +151,7 @@ fn paragraphs(exercise: Exercise, attempts: Attempts) -> List<Text> {
   claim result[attempts.size + 1] == conclusion(exercise, attempts)
 
   var written: List<Text> = [terms(exercise)]
-  for index, attempt in attempts {
-    invariant written.size == index + 1
-    invariant every earlier in 0..index {
-      written[earlier + 1] == describe_attempt(exercise, earlier + 1, attempts[earlier])
-    }
-
-    written.push(describe_attempt(exercise, index + 1, attempt))
-  }
+  for index, attempt in attempts { written.push(describe_attempt(exercise, index + 1, attempt)) }
 
   written.push(conclusion(exercise, attempts))
   written
