@@ -82,7 +82,7 @@ fn grade(file: Path, words: Words, streams: Streams) -> u8 {
     errors: streams.errors?.path(),
   }
 
-  redirects.check(file)
+  redirects.prepare(file)
   program = Program { words, redirects }
   (exit_code, received) = with Student = program {
     sockets.until_signal([:int, :term, :hup], time_to_report, () => grade_and_report(exercise))

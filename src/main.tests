@@ -42,6 +42,13 @@ test "files that would spoil a run, or be spoiled by it, are refused" with scena
     ("--output sort.json", "--output needs a file of its own"),
     ("--input numbers --errors ./numbers", "--errors needs a file of its own"),
     ("--output numbers --errors numbers", "--errors needs a file of its own"),
+    ("--output new --errors new", "--errors needs a file of its own"),
+    ("--output new --errors ./new", "--errors needs a file of its own"),
+    ("--output new --errors sort.json", "--errors needs a file of its own"),
+    ("--output missing/new", "--output can't be written"),
+    ("--output numbers/new", "--output can't be written"),
+    ("--output new --errors missing/new", "--errors can't be written"),
+    ("--output numbers --errors missing/new", "--errors can't be written"),
   )
   with_tool(() => {
     write_file("sort.json", exercise_file.encode(sorting()))
@@ -51,5 +58,22 @@ test "files that would spoil a run, or be spoiled by it, are refused" with scena
     expect result.stderr.contains(complaint)
     expect read_file("sort.json") == exercise_file.encode(sorting())
     expect read_file("numbers") == "3 1 2"
+    expect read_file("new") is none
+  })
+}
+
+test "a file that the grader may not open is refused" with scenarios {
+  (option, complaint) = each(
+    ("--input", "--input can't be read"),
+    ("--output", "--output can't be written"),
+    ("--errors", "--errors can't be written"),
+  )
+  with_tool(() => {
+    write_file("sort.json", exercise_file.encode(sorting()))
+    write_file("locked", "3 1 2")
+    scenarios.main_host().edit_disk(disk => disk.denied = ["locked"])
+    result = run_command("run sort.json {option} locked -- sort")
+    expect result is CommandResult { exit_code: 2, stdout: "", .. }
+    expect result.stderr.contains(complaint)
   })
 }

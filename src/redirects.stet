@@ -6,36 +6,57 @@ import ./bench { Trouble }
 // output. A stream that has no file is /dev/null.
 pub data Redirects { input: Path? = none, output: Path? = none, errors: Path? = none }
 
+// Opens each file once beforehand, so that a mistake in an option isn't the student's verdict.
+//
 // A pipe won't do. As input it would be empty for a repeat, which would then pass with no work to
 // do. As output, a slow reader would make the program look stuck.
-pub fn Redirects.check(self, exercise: Path) {
-  var in_use: List<Path> = [exercise]
+pub fn Redirects.prepare(self, exercise: Path) {
+  var in_use: List<Path> = [exercise, "/dev/stdout", "/dev/stderr"], created = List<Path>()
   if @input is some(input) {
-    if io.stat(input)?.kind != :file {
-      fail Trouble {
-        reason: "--input has to be an ordinary file, so that each attempt can read it",
-      }
-    }
-
+    check_source(input) catch io.Error(e) { fail Trouble { reason: "--input can't be read: {e}" } }
     in_use.push(input)
   }
 
-  if @output is some(output) {
-    check_destination("--output", output, in_use)
-    in_use.push(output)
-  }
+  for (option, named) in [("--output", @output), ("--errors", @errors)] {
+    destination = named else continue
+    reserve(option, destination, in_use, edit created) catch failure {
+      for file in created { io.remove(file, durable: false) }
+      fail match failure {
+        Trouble(trouble) => trouble
+        io.Error(e) => Trouble { reason: "{option} can't be written: {e}" }
+      }
+    }
 
-  if @errors is some(errors) { check_destination("--errors", errors, in_use) }
+    in_use.push(destination)
+  }
 }
 
-fn check_destination(option: Str, destination: Path, in_use: [Path]) {
+fn check_source(input: Path) {
+  if io.stat(input)?.kind != :file {
+    fail Trouble { reason: "--input has to be an ordinary file, so that each attempt can read it" }
+  }
+
+  _ = io.open(input)
+}
+
+// A new file is created first, since only the system can tell whether two names lead to it.
+fn reserve(option: Str, destination: Path, in_use: [Path], edit created: List<Path>) {
   if io.stat(destination) is some(stat) and stat.kind != :file {
     fail Trouble { reason: "{option} has to be an ordinary file, or be left out" }
   }
 
-  for other in in_use {
-    if io.is_same_file(destination, other) {
-      fail Trouble { reason: "{option} needs a file of its own" }
-    }
+  if touch(destination) { created.push(destination) }
+  if in_use.any(other => io.is_same_file(destination, other)) {
+    fail Trouble { reason: "{option} needs a file of its own" }
   }
+}
+
+// Opens a file for writing, and leaves what it holds. Returns whether its name was free.
+fn touch(file: Path) -> Bool {
+  _ = io.create_new(file, replacing: none) catch io.Error { reason: :exists, .. } {
+    _ = io.open_to_write(file, durable: false)
+    return false
+  }
+
+  true
 }

@@ -34,11 +34,3 @@ judged 3 "too slow" sort.json -- sh -c "(setsid sh -c 'echo \$\$ > orphan; $spin
 
 # So is work that's split among children too brief to be seen.
 judged 3 "too slow" sort.json -- sh -c 'while :; do env true; done'
-
-# A pipe is refused, as a repeat couldn't use it again.
-for option in --input --output --errors; do
-  code=0
-  "$PROGRAM" run sort.json "$option" silent -- cat > report 2>&1 || code=$?
-  [ "$code" = 2 ] || fail "$option took a pipe"
-  reported "has to be an ordinary file"
-done

@@ -1,0 +1,44 @@
+#!/bin/sh
+# Names files for the program's streams that only a real system has: pipes, links and the report.
+set -eu
+. "$(dirname "$0")/helpers.sh"
+
+exercise sort.json --limit 1s
+
+# refused COMPLAINT OPTION...
+refused() {
+  complaint=$1
+  shift
+  code=0
+  "$PROGRAM" run sort.json "$@" -- touch ran > report 2> complaints || code=$?
+  [ "$code" = 2 ] || fail "$*: exited with $code"
+  [ ! -e ran ] && [ ! -s report ] || fail "$*: the program was judged"
+  grep -q "$complaint" complaints || fail "$*: $(cat complaints)"
+}
+
+# A repeat couldn't use a pipe again.
+mkfifo pipe
+for option in --input --output --errors; do
+  refused "has to be an ordinary file" "$option" pipe
+done
+
+# Links give a file two names before it exists.
+ln -s . here
+refused "needs a file of its own" --output new --errors here/new
+[ ! -e new ]
+ln -s target link
+refused "needs a file of its own" --output target --errors link
+[ ! -e target ]
+refused "needs a file of its own" --output link --errors target
+[ -L link ]
+
+# A program that wrote in its own report could add a verdict to it.
+refused "needs a file of its own" --output report
+refused "needs a file of its own" --output /dev/stdout
+refused "needs a file of its own" --errors /dev/stderr
+
+# Two different files are accepted, whether they're new or not.
+for word in longer short; do
+  judged 0 "within time" sort.json --output out --errors err -- sh -c "echo $word; echo oops >&2"
+  [ "$(cat out) $(cat err)" = "$word oops" ]
+done
