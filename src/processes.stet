@@ -3,11 +3,12 @@ import io
 import unix { Process }
 
 // Linux gives processor times in hundredths of a second, whatever its own clock's rate.
-pub const ms_per_tick = 10
+const ns_per_tick = 10_000_000
 
-// `busy_ns` is the time that it has spent on a processor or in the queue for one. The kernel adds a
-// wait when it's over, so this is only up to date while the thread is asleep.
-pub data Thread { id: Int, is_asleep: Bool, busy_ns: Size }
+// `running_ns` is the time that it has spent on a processor, and `busy_ns` adds its time in the
+// queue for one. The kernel adds a wait when it's over, so that's only up to date while it's
+// asleep.
+pub data Thread { id: Int, is_asleep: Bool, running_ns: Size, busy_ns: Size }
 
 pub data Stat {
   parent: Int,
@@ -18,6 +19,14 @@ pub data Stat {
 }
 
 pub data Member { pid: Int, stat: Stat, threads: List<Thread> }
+
+// Ticks leave out up to 20 ms, which is all that a brief process has. Its threads' times are finer,
+// but leave out the threads that have ended.
+pub fn Member.own_ns(self) -> Int {
+  max(@stat.own_ticks * ns_per_tick, @threads.sum(thread => thread.running_ns))
+}
+
+pub fn Member.reaped_ns(self) -> Int { @stat.reaped_ticks * ns_per_tick }
 
 pub data Garbled { file: Text }
 
@@ -42,11 +51,12 @@ fn field(fields: [[u8]], number: Int) -> Size? {
 fn parse_thread(id: Int, status: [u8], schedstat: [u8]) -> Thread? {
   state = try (try status_value(status, "State:")).first()
   [running, queued, ..] = schedstat.words().list() else return none
-  busy_ns = try Size.of(try (try running.to_int()).checked_add(try queued.to_int()))
+  running_ns = try Size.of(try running.to_int())
+  busy_ns = try Size.of(try running_ns.checked_add(try queued.to_int()))
 
   // R is running or waiting for a processor, and D is waiting for a disk. In any other state the
   // machine isn't what's holding it up.
-  Thread { id, is_asleep: state is not 'R' | 'D', busy_ns }
+  Thread { id, is_asleep: state is not 'R' | 'D', running_ns, busy_ns }
 }
 
 fn status_value(status: [u8], label: Str) -> [u8]? {

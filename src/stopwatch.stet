@@ -14,8 +14,8 @@ pub type Stopwatch {
   counted_until: Duration = 0s,
   asleep: Duration = 0s,
   // The processor time of every process that's been seen, by its ID and start time, and their sum.
-  ticks_seen: Map<(Int, Int), Size> = Map(),
-  total_ticks_seen: Size = 0,
+  ns_seen: Map<(Int, Int), Int> = Map(),
+  total_ns_seen: Int = 0,
   processor_ms: Size = 0,
 }
 
@@ -51,23 +51,22 @@ pub fn Stopwatch.look(edit self, take members: List<Member>, began: Duration, en
 
   // If the figures have changed, they may include what the program did during the look.
   @counted_until = if members == @last_look { began } else { ended }
-  @count_ticks(members)
+  @count_work(members)
   @last_look = members
 }
 
 // Both totals can only be too low. The first misses processes that lived between two looks, and the
 // second misses children whose parent ignores SIGCHLD, since their time isn't passed up to it.
-fn Stopwatch.count_ticks(edit self, members: [Member]) {
+fn Stopwatch.count_work(edit self, members: [Member]) {
   for member in members {
-    edit seen = @ticks_seen.get_or_insert((member.pid, member.stat.start_time), 0)
-    if member.stat.own_ticks > seen {
-      @total_ticks_seen += member.stat.own_ticks - seen
-      seen = member.stat.own_ticks
-    }
+    edit seen = @ns_seen.get_or_insert((member.pid, member.stat.start_time), 0)
+    more = max(member.own_ns() - seen, 0)
+    seen += more
+    @total_ns_seen += more
   }
 
-  in_tree = members.sum(member => member.stat.own_ticks + member.stat.reaped_ticks)
-  @used_at_least(max(@total_ticks_seen, in_tree) * processes.ms_per_tick)
+  in_tree = members.sum(member => member.own_ns() + member.reaped_ns())
+  @used_at_least(max(@total_ns_seen, in_tree) / 1_000_000)
 }
 
 pub fn Stopwatch.used_at_least(edit self, processor_ms: Size) {

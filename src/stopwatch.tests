@@ -4,14 +4,14 @@ fn awake(pid: Int, own_ticks: Size, reaped_ticks: Size = 0, start_time: Int = 1)
   Member {
     pid,
     stat: Stat { parent: 1, start_time, own_ticks, reaped_ticks, reaped_faults: 0 },
-    threads: [Thread { id: pid, is_asleep: false, busy_ns: 0 }],
+    threads: [Thread { id: pid, is_asleep: false, running_ns: 0, busy_ns: 0 }],
   }
 }
 
 fn asleep(pid: Int, busy_ms: Size = 0, reaped_ticks: Size = 0) -> Member {
   Member {
     ..awake(pid, 0, reaped_ticks),
-    threads: [Thread { id: pid, is_asleep: true, busy_ns: busy_ms * 1_000_000 }],
+    threads: [Thread { id: pid, is_asleep: true, running_ns: 0, busy_ns: busy_ms * 1_000_000 }],
   }
 }
 
@@ -107,4 +107,30 @@ test "children that nobody waits for still count, even if they share an ID" {
   watch.see(2s, [asleep(1), awake(2, 20, start_time: 150)])
   watch.used_at_least(3)
   expect watch.times(2s).processor_ms == 500
+}
+
+fn brief(pid: Int, running_us: Size) -> Member {
+  running_ns = running_us * 1000
+  Member {
+    ..awake(pid, 0),
+    threads: [Thread { id: pid, is_asleep: false, running_ns, busy_ns: running_ns }],
+  }
+}
+
+test "children that are too brief for a tick add up, though nobody waits for them" {
+  var watch = Stopwatch(), members: List<Member> = [asleep(1)]
+  they_linger = each(true, false)
+  for child in 1..=100 {
+    if not they_linger { members.truncate(1) }
+    members.push(brief(1 + child, 4500))
+    watch.see(5ms * child, members)
+  }
+
+  expect watch.times(500ms) == Times { processor_ms: 450, machine_ms: 50 }
+}
+
+test "a process's ticks and its threads' times are the same work" {
+  var watch = Stopwatch()
+  watch.see(1s, [Member { ..brief(1, 34_000), stat: awake(1, 3).stat }])
+  expect watch.times(1s).processor_ms == 34
 }
