@@ -10,6 +10,10 @@
   with new computers would pass slower programs.
 - **Can a run pass when its calibrations disagree?** Here it can. The slower calibration then counts
   only up to the tolerance above the faster, so that disturbing one buys little.
+- **What if the kernel drops the time of a program's children?** It does if their parent ignores
+  SIGCHLD or sets SA_NOCLDWAIT, and counting it exactly would take a control group or tracing. Here
+  the program is charged for what was seen, and the report shows what else may have been work as
+  *untimed*. If that could put it over the limit, the run is repeated, and then *unable to judge*.
 
 ## Rules that must always hold
 1. I'm never marked too slow when the two calibrations around my run disagree beyond tolerance.
@@ -17,11 +21,15 @@
 3. My program is never run more often than the exercise allows, and every attempt is in the report.
 4. Time that I spent waiting for the machine never makes me too slow, or stuck.
 5. I'm never stopped for using the processor while I could still be within time.
-6. Nobody is within time unless their program finished, inside the scaled limit.
+6. Nobody is within time unless their program finished, inside the scaled limit, even counting work
+   that may have gone untimed.
 
 ## Other rules
 - An attempt's calibrations and program run on one CPU, the quietest. The time of all the program's
   threads and children is added up, and any that it leaves behind are killed.
+- Once a program ignores SIGCHLD or drops a child, its waiting is untimed, and not sleep, wherever a
+  child could have come or gone unseen. If the program has run between two looks, that's whenever
+  anything on the machine started a process.
 - Slowdowns and the limit are rounded up, to the digits that the report shows.
 - A machine was busy if the run waited for it for over 20 ms, and over 10% of its processor time.
 - Time that can't be shown to be work or sleep counts as waiting for the machine. That includes the

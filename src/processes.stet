@@ -1,9 +1,11 @@
 // Looks at a tree of running processes, through /proc.
 import io
-import unix { Process }
+import unix { Process, SignalKind }
 
 // Linux gives processor times in hundredths of a second, whatever its own clock's rate.
 const ns_per_tick = 10_000_000
+
+const sigchld_bit = 1 << (SignalKind.chld.number - 1)
 
 // `running_ns` is the time that it has spent on a processor, and `busy_ns` adds its time in the
 // queue for one. The kernel adds a wait when it's over, so that's only up to date while it's
@@ -14,11 +16,14 @@ pub data Stat {
   parent: Int,
   start_time: Int,  // This tells it from an earlier process that had the same ID.
   own_ticks: Size,
-  reaped_ticks: Size,   // What was used by the children that it has waited for.
+  reaped_ticks: Size,  // What was used by the children that it has waited for.
   reaped_faults: Size,  // Their page faults, which show even a child that was too brief for a tick.
+  ignores_children: Bool,  // It ignores SIGCHLD, so their time isn't passed up to it.
 }
 
 pub data Member { pid: Int, stat: Stat, threads: List<Thread> }
+
+pub fn Member.identity(self) -> (Int, Int) { (@pid, @stat.start_time) }
 
 // Ticks leave out up to 20 ms, which is all that a brief process has. Its threads' times are finer,
 // but leave out the threads that have ended.
@@ -40,6 +45,7 @@ fn parse_stat(contents: [u8]) -> Stat? {
     own_ticks: try Size.of((try field(fields, 14)) + (try field(fields, 15))),
     reaped_ticks: try Size.of((try field(fields, 16)) + (try field(fields, 17))),
     reaped_faults: try field(fields, 11),
+    ignores_children: ((try field(fields, 33)) & sigchld_bit) != 0,
   }
 }
 
@@ -115,6 +121,12 @@ pub fn tree(root: Int) -> List<Member> {
   }
 
   members
+}
+
+// How many processes and threads have been started on the whole machine since it booted.
+pub fn count_started() -> Int {
+  status_value(io.read("/proc/stat"), "processes ")?.to_int()
+    else fail Garbled { file: "/proc/stat" }
 }
 
 // Fails on a kernel that was built without these files, where every thread would seem to have

@@ -1,11 +1,25 @@
 import system { FakeDisk }
 
-const numbers = "S 7 9 9 0 -1 4194304 135 46 0 0 11 2 30 4 20 0 1 0 16637 2654208 382\n"
+fn numbers(ignored_signals: Int = 0) -> Text {
+  "S 7 9 9 0 -1 4194304 135 46 0 0 11 2 30 4 20 0 1 0 16637 2654208 382 "
+    + "18446744073709551615 1 1 1 0 0 0 0 {ignored_signals} 65536 1 0 0 17 1\n"
+}
 
 test "a program can't forge its times by its name" {
   name = each(copy "sort".bytes, copy "a) R 1 1 1 1 1".bytes, [0xff, '\n', ')'])
-  expect parse_stat(concat(["9 (", name, ") ", numbers]))
-    == Stat { parent: 7, start_time: 16_637, own_ticks: 13, reaped_ticks: 34, reaped_faults: 46 }
+  expect parse_stat(concat(["9 (", name, ") ", numbers()])) == Stat {
+    parent: 7,
+    start_time: 16_637,
+    own_ticks: 13,
+    reaped_ticks: 34,
+    reaped_faults: 46,
+    ignores_children: false,
+  }
+}
+
+test "SIGCHLD is told from the other signals that a program may ignore" {
+  (signals, expected) = each((0x1_0000, true), (0x1_1006, true), (0x7ffe_ffff, false))
+  expect parse_stat("9 (sort) {numbers(signals)}")?.ignores_children == expected
 }
 
 test "a line that's cut short isn't taken for a process" {
@@ -32,7 +46,7 @@ test "a thread that's sleeping, stopped or finished is asleep" {
 fn proc_with(threads: [(Int, Int, Str)]) -> FakeDisk {
   var disk = FakeDisk.new()
   for (pid, id, children) in threads {
-    disk.files["/proc/{pid}/stat"] = concat(["{pid} (sort) ", numbers])
+    disk.files["/proc/{pid}/stat"] = concat(["{pid} (sort) ", numbers()])
     disk.files["/proc/{pid}/task/{id}/status"] = status("S (sleeping)").into_bytes()
     disk.files["/proc/{pid}/task/{id}/schedstat"] = copy schedstat.bytes
     disk.files["/proc/{pid}/task/{id}/children"] = copy children.bytes
@@ -54,4 +68,12 @@ test "a tree has every thread's descendants, once each"
   expect members.map(member => member.pid).sorted() == [10, 20, 30]
   expect members[0].threads.map(thread => thread.id) == [10, 11]
   expect tree(40).is_empty()
+}
+
+test "the machine's count of processes is read, and never guessed"
+    with Fs, Disk, FileInfo, FileControl = FakeDisk.new() {
+  Fs.files["/proc/stat"] = copy "ctxt 99\nprocesses 5120\nprocs_running 2\n".bytes
+  expect count_started() == 5120
+  Fs.files["/proc/stat"] = copy "ctxt 99\n".bytes
+  expect count_started() fails Garbled { .. }
 }

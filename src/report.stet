@@ -87,6 +87,12 @@ fn waits(times: Times) -> Text {
   "{seconds(times.machine_ms)} for the machine and {seconds(times.asleep_ms)} asleep, not charged"
 }
 
+// Most runs have no such line.
+fn untimed_line(times: Times) -> Text {
+  if times.untimed_ms == 0 { return "" }
+  "\n  Untimed      {seconds(times.untimed_ms)} of that wait may be work, by children that weren't waited for"
+}
+
 fn signal_name(number: Int) -> Text {
   kind = SignalKind.of_number(number) else return "signal {number}"
   "SIG{kind.name.upper_ascii()}"
@@ -104,6 +110,7 @@ fn describe_ending(ending: Ending) -> Text {
 
 fn reasoning(exercise: Exercise, trial: Trial) -> Text {
   used = seconds(trial.run.times.processor_ms)
+  most_used = seconds(trial.run.times.most_processor_ms())
   allowed = seconds(trial.limit_ms(exercise))
   asleep = seconds(trial.run.times.asleep_ms)
   match verdict.judge(exercise, trial) {
@@ -112,6 +119,7 @@ fn reasoning(exercise: Exercise, trial: Trial) -> Text {
     :slept_too_long => "{asleep} asleep > the {seconds(exercise.wait_ms)} that the exercise allows"
     :program_failed => "{used} <= {allowed}, but the program failed"
     :stopped_early => "{used} <= {allowed}, but the program didn't get to finish"
+    :work_untimed => "{used} <= {allowed}, but with the untimed work it may be {most_used}"
     :calibrations_disagree => "{used} > {allowed}, but the calibrations disagree"
     :crowded_near_limit =>
       "{used} > {allowed}, but by {verdict.borderline_percent}% or less, on a busy machine"
@@ -123,7 +131,7 @@ fn describe_trial(exercise: Exercise, trial: Trial) -> Text {
       Drift        {agreement(exercise, trial)}
       Limit        {arithmetic(exercise, trial)}
       Processor    {seconds(trial.run.times.processor_ms)}
-      Waiting      {waits(trial.run.times)}
+      Waiting      {waits(trial.run.times)}{untimed_line(trial.run.times)}
       Ending       {describe_ending(trial.run.ending)}
       Finding      {reasoning(exercise, trial)}
     """

@@ -82,6 +82,20 @@ test "a report says how the run ended, and why it got its verdict" {
     .ends_with("  Ending       {ending}\n  Finding      {finding}\n\nVerdict: {words}\n")
 }
 
+test "a report says how much work may have gone untimed" {
+  times = Times { processor_ms: 46, machine_ms: 3032, untimed_ms: 3000 }
+  expect write(sorting(), [on_teachers_computer(Run { times, ending: :exited(0) })]).ends_with("""
+      Processor    0.046 s
+      Waiting      3.032 s for the machine and 0.000 s asleep, not charged
+      Untimed      3.000 s of that wait may be work, by children that weren't waited for
+      Ending       exited with code 0
+      Finding      0.046 s <= 2.000 s, but with the untimed work it may be 3.046 s
+
+    Verdict: unable to judge
+
+    """)
+}
+
 test "an attempt that was abandoned is reported too" {
   expect write(sorting(), [on_teachers_computer(ran(2100, 900)), :abandoned(bench.interrupted())])
     .ends_with("""

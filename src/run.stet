@@ -8,7 +8,11 @@ pub data Times {
   machine_ms: Size = 0,
   // Sleeping or blocked of its own accord, with nothing ready to run.
   asleep_ms: Size = 0,
+  // The part of `machine_ms` that may have been work, by children whose time the kernel dropped.
+  untimed_ms: Size = 0,
 }
+
+pub fn Times.most_processor_ms(self) -> Int { @processor_ms + @untimed_ms }
 
 // The allowance that a program was stopped for exceeding.
 pub type Overrun = processor | machine | asleep

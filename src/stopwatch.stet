@@ -2,6 +2,9 @@
 //
 // The kernel counts the first. Sleep is only counted when it's seen, and all that's left over goes
 // to the machine. So a stall of any kind, even of the grader itself, isn't blamed on the student.
+//
+// The kernel drops a child's time when it ends, if its parent has declined to wait for children.
+// Only what the looks saw of it is then known, so some of what's left over may have been work.
 import ./processes { Member }
 import ./run { Times }
 
@@ -9,10 +12,20 @@ import ./run { Times }
 // taken to have slept for no more than this, however long ago that look was.
 const max_credit = 100ms
 
+// The program's processes, and the machine's `processes.count_started` just after they were read.
+pub data Look { members: List<Member> = [], started: Int = 0 }
+
 pub type Stopwatch {
-  last_look: List<Member> = [],
+  last: Look = Look {},
+  before_last: Look = Look {},
   counted_until: Duration = 0s,
   asleep: Duration = 0s,
+  // The time between looks in which none of its processes can have come or gone, and the sleep in
+  // that time.
+  calm: Duration = 0s,
+  calm_asleep: Duration = 0s,
+  is_calm: Bool = false,
+  drops_children: Bool = false,
   // The processor time of every process that's been seen, by its ID and start time, and their sum.
   ns_seen: Map<(Int, Int), Int> = Map(),
   total_ns_seen: Int = 0,
@@ -45,21 +58,64 @@ fn sleep_between(earlier: [Member], later: [Member], interval: Duration) -> Dura
   (interval - busy).clamp(0s, max_credit)
 }
 
-// Records a look at the program, which took from `began` to `ended`, counting from its start.
-pub fn Stopwatch.look(edit self, take members: List<Member>, began: Duration, ended: Duration) {
-  @asleep += sleep_between(@last_look, members, began - @counted_until)
+// Whether a child has ended, and neither its parent nor the keeper has waited for it. That's the
+// only sign of SA_NOCLDWAIT. It takes a third look, since the second may have read the parent too
+// soon.
+fn has_dropped_a_child(first: [Member], second: [Member], third: [Member]) -> Bool {
+  keeper = first.first() else return false
+  in_second = Set.of(second.map(member => member.identity()))
+  in_third = Map.of(third, member => (member.identity(), member.stat.reaped_faults))
+  var waited_for_none = Set<Int>()
+  for member in first {
+    if in_third.get(member.identity()) == member.stat.reaped_faults {
+      waited_for_none.add(member.pid)
+    }
+  }
 
-  // If the figures have changed, they may include what the program did during the look.
-  @counted_until = if members == @last_look { began } else { ended }
-  @count_work(members)
-  @last_look = members
+  waited_for_none.has(keeper.pid) and first.any(child => {
+    has_ended = not in_second.has(child.identity()) and not in_third.has(child.identity())
+    has_ended and waited_for_none.has(child.stat.parent)
+  })
 }
 
+// Either the program hasn't run at all, or nothing on the machine has started a process. The count
+// is from before the last look, since a child that started during that one may be missing from it.
+fn Stopwatch.was_calm_until(self, look: Look) -> Bool {
+  not look.members.is_empty()
+    and roster(look.members) == roster(@last.members)
+    and (look.started == @before_last.started
+      or (is_all_asleep(look.members) and look.members == @last.members))
+}
+
+// Records a look at the program, which took from `began` to `ended`, counting from its start.
+pub fn Stopwatch.record(edit self, take look: Look, began: Duration, ended: Duration) {
+  interval = began - @counted_until
+  slept = sleep_between(@last.members, look.members, interval)
+  @asleep += slept
+  @is_calm = @was_calm_until(look)
+  if @is_calm {
+    @calm += interval
+    @calm_asleep += slept
+  }
+
+  @drops_children = @drops_children
+    or look.members.any(member => member.stat.ignores_children)
+    or has_dropped_a_child(@before_last.members, @last.members, look.members)
+
+  // If the figures have changed, they may include what the program did during the look.
+  @counted_until = if look.members == @last.members { began } else { ended }
+  @count_work(look.members)
+  @before_last = replace(edit @last, look)
+}
+
+// Whether work is likely to go uncounted before the next look.
+pub fn Stopwatch.is_losing_time(self) -> Bool { @drops_children and not @is_calm }
+
 // Both totals can only be too low. The first misses processes that lived between two looks, and the
-// second misses children whose parent ignores SIGCHLD, since their time isn't passed up to it.
+// second misses children that were dropped.
 fn Stopwatch.count_work(edit self, members: [Member]) {
   for member in members {
-    edit seen = @ns_seen.get_or_insert((member.pid, member.stat.start_time), 0)
+    edit seen = @ns_seen.get_or_insert(member.identity(), 0)
     more = max(member.own_ns() - seen, 0)
     seen += more
     @total_ns_seen += more
@@ -74,7 +130,7 @@ pub fn Stopwatch.used_at_least(edit self, processor_ms: Size) {
 }
 
 pub fn Stopwatch.times(self, elapsed: Duration) -> Times {
-  require @asleep >= 0s
+  require 0s <= @calm_asleep <= @asleep
 
   // Waiting is never added to processor time, and no time is lost or counted twice.
   claim result.processor_ms == @processor_ms
@@ -82,8 +138,15 @@ pub fn Stopwatch.times(self, elapsed: Duration) -> Times {
   claim result.processor_ms + result.machine_ms + result.asleep_ms
     == max(elapsed.ms(), @processor_ms)
 
+  // Only a program that drops its children is doubted.
+  claim result.untimed_ms <= if @drops_children { result.machine_ms } else { 0 }
+
+  (asleep, in_doubt) = if @drops_children { (@calm_asleep, elapsed - @calm) } else { (@asleep, 0s) }
+
   // A program that has moved itself onto several CPUs can use more time than has elapsed.
   waiting_ms = max(elapsed.ms() - @processor_ms, 0)
-  asleep_ms = min(@asleep.ms(), waiting_ms)
-  Times { processor_ms: @processor_ms, machine_ms: waiting_ms - asleep_ms, asleep_ms }
+  asleep_ms = min(asleep.ms(), waiting_ms)
+  machine_ms = waiting_ms - asleep_ms
+  untimed_ms = in_doubt.ms().clamp(0, machine_ms)
+  Times { processor_ms: @processor_ms, machine_ms, asleep_ms, untimed_ms }
 }

@@ -3,7 +3,14 @@ import ./processes { Stat, Thread }
 fn awake(pid: Int, own_ticks: Size, reaped_ticks: Size = 0, start_time: Int = 1) -> Member {
   Member {
     pid,
-    stat: Stat { parent: 1, start_time, own_ticks, reaped_ticks, reaped_faults: 0 },
+    stat: Stat {
+      parent: 1,
+      start_time,
+      own_ticks,
+      reaped_ticks,
+      reaped_faults: 0,
+      ignores_children: false,
+    },
     threads: [Thread { id: pid, is_asleep: false, running_ns: 0, busy_ns: 0 }],
   }
 }
@@ -15,8 +22,9 @@ fn asleep(pid: Int, busy_ms: Size = 0, reaped_ticks: Size = 0) -> Member {
   }
 }
 
+// Other programs on this machine keep starting processes.
 fn Stopwatch.see(edit self, elapsed: Duration, members: List<Member>) {
-  @look(members, elapsed, elapsed)
+  @record(Look { members, started: @last.started + 1 }, elapsed, elapsed)
 }
 
 test "time that a ready program doesn't get is the machine's, though its parent sleeps" {
@@ -70,7 +78,7 @@ test "however the looks fall, queuing is never taken for sleep" (events: List<Ev
         match moments % 3 {
           0 => began = now
           1 => seen = asleep(1, busy_ms: queued_ms)
-          else => watch.look([seen], began, now)
+          else => watch.record(Look { members: [seen] }, began, now)
         }
 
         moments += 1
@@ -113,7 +121,7 @@ fn brief(pid: Int, running_us: Size) -> Member {
   running_ns = running_us * 1000
   Member {
     ..awake(pid, 0),
-    threads: [Thread { id: pid, is_asleep: false, running_ns, busy_ns: running_ns }],
+    threads: [Thread { id: pid, is_asleep: true, running_ns, busy_ns: running_ns }],
   }
 }
 
@@ -126,11 +134,109 @@ test "children that are too brief for a tick add up, though nobody waits for the
     watch.see(5ms * child, members)
   }
 
-  expect watch.times(500ms) == Times { processor_ms: 450, machine_ms: 50 }
+  untimed_ms = if they_linger { 0 } else { 50 }
+  expect watch.times(500ms) == Times { processor_ms: 450, machine_ms: 50, untimed_ms }
 }
 
 test "a process's ticks and its threads' times are the same work" {
   var watch = Stopwatch()
   watch.see(1s, [Member { ..brief(1, 34_000), stat: awake(1, 3).stat }])
   expect watch.times(1s).processor_ms == 34
+}
+
+fn ignoring_children(member: Member) -> Member {
+  Member { ..member, stat: Stat { ..member.stat, ignores_children: true } }
+}
+
+test "time in which unseen children may have been dropped is in doubt, and isn't sleep" {
+  var watch = Stopwatch()
+  for look in 0..=100 {
+    watch.see(10ms * look, [ignoring_children(asleep(1, busy_ms: look))])
+  }
+
+  expect watch.times(1s) == Times { machine_ms: 1000, untimed_ms: 1000 }
+  expect watch.is_losing_time()
+}
+
+test "ignoring SIGCHLD costs nothing while the machine starts no process" {
+  var watch = Stopwatch()
+  for look in 0..=100 {
+    members: List<Member> = [ignoring_children(asleep(1, busy_ms: 8 * look))]
+    watch.record(Look { members, started: 77 }, 10ms * look, 10ms * look)
+  }
+
+  expect watch.times(1s) == Times { asleep_ms: 198, machine_ms: 802, untimed_ms: 10 }
+  expect not watch.is_losing_time()
+}
+
+test "a program that ignores SIGCHLD can still be seen to sleep" {
+  var watch = Stopwatch()
+  watch.see(0s, [ignoring_children(asleep(1))])
+  watch.see(5s, [ignoring_children(asleep(1))])
+  expect watch.times(5s) == Times { asleep_ms: 5000 }
+}
+
+fn process(pid: Int, parent: Int, reaped_faults: Size = 0) -> Member {
+  member = awake(pid, 0)
+  Member { ..member, stat: Stat { ..member.stat, parent, reaped_faults } }
+}
+
+fn is_doubted(looks: [List<Member>]) -> Bool {
+  var watch = Stopwatch()
+  for index, members in looks { watch.see(10ms * index, members) }
+  watch.times(1s).untimed_ms > 0
+}
+
+test "a child that vanishes was dropped, unless somebody waited for it" {
+  (keeper, parent, child) = (process(1, 0), process(2, 1), process(3, 2))
+  (all, without) = (copy [keeper, parent, child][..], copy [keeper, parent][..])
+  expect is_doubted([all, without, without])
+  expect is_doubted([all, without, without, without, without])
+
+  expect not is_doubted([all, without, [keeper, process(2, 1, reaped_faults: 9)]])
+  expect not is_doubted([all, without, [process(1, 0, reaped_faults: 9), parent]])
+  expect not is_doubted([all, without, all, without])  // A look can miss a child that's there.
+}
+
+// The program works, starts a child that works, or naps, with each step taking up to 255 ms.
+type Step = works(u8) | child_works(u8) | child_ends | naps(u8) | stranger_starts | is_looked_at
+
+test "however the looks fall, dropped children's work is within the times" (steps: List<Step>) {
+  var watch = Stopwatch(), started = 100, child: Int? = none
+  var parent_ms = 0, child_ms = 0, worked_ms = 0, slept_ms = 0
+  for step in [Step.is_looked_at] + steps {
+    match step {
+      :works(ms) => {
+        parent_ms += ms
+        worked_ms += ms
+      }
+      :child_works(ms) => {
+        if child is none {  // Starting one takes the parent a millisecond.
+          started += 1
+          child = started
+          child_ms = 0
+          parent_ms += 1
+          worked_ms += 1
+        }
+
+        child_ms += ms
+        worked_ms += ms
+      }
+      :child_ends => child = none
+      :naps(ms) => slept_ms += ms
+      :stranger_starts => started += 1
+      :is_looked_at => {}
+    }
+
+    now = Duration.from_ms(worked_ms + slept_ms)
+    if step == :is_looked_at {
+      var members: List<Member> = [ignoring_children(brief(1, 1000 * parent_ms))]
+      if child is some(pid) { members.push(brief(pid, 1000 * child_ms)) }
+      watch.record(Look { members, started }, now, now)
+    }
+
+    times = watch.times(now)
+    expect times.processor_ms <= worked_ms <= times.most_processor_ms()
+    expect times.asleep_ms <= slept_ms
+  }
 }

@@ -7,9 +7,12 @@ import ./budget { Budget }
 import ./processes
 import ./redirects { Redirects }
 import ./run { Ending, Overrun, Run }
-import ./stopwatch { Stopwatch }
+import ./stopwatch { Look, Stopwatch }
 
 const look_every = 10ms
+
+// Children that are dropped are only charged for what's seen of them, so they're watched closely.
+const look_closely_every = 1ms
 
 // Killing a program takes a moment, unless it's caught in a disk or a network share that hangs.
 const time_to_die = 30s
@@ -68,6 +71,10 @@ fn ends_within(child: exec.Child, time: Duration) -> Bool {
   has_ended
 }
 
+fn time_to_next_look(stopwatch: Stopwatch) -> Duration {
+  if stopwatch.is_losing_time() { look_closely_every } else { look_every }
+}
+
 // Returns none if the program ends by itself.
 fn watch(
   child: exec.Child,
@@ -77,11 +84,12 @@ fn watch(
 ) -> Overrun? {
   // There's no keeper to find if the program has already ended.
   keeper = processes.stat(Exec.pid(child))?.parent
-  while not ends_within(child, look_every) {
+  while not ends_within(child, time_to_next_look(stopwatch)) {
     elapsed = Clock.monotonic() - started
     if keeper is some(root) {
       members = processes.tree(root)
-      stopwatch.look(members, elapsed, Clock.monotonic() - started)
+      look = Look { members, started: processes.count_started() }
+      stopwatch.record(look, elapsed, Clock.monotonic() - started)
     }
 
     if budget.overrun(stopwatch.times(elapsed)) is some(overrun) { return overrun }

@@ -30,6 +30,7 @@ pub table Finding       | verdict: Verdict | is_worth_repeating: Bool {
   calibrations_disagree | :unable_to_judge | true
   crowded_near_limit    | :unable_to_judge | true
   stopped_early         | :unable_to_judge | true
+  work_untimed          | :unable_to_judge | true
 }
 
 pub data Trial { before: Calibration, run: Run, after: Calibration }
@@ -60,12 +61,13 @@ fn is_crowded(times: Times) -> Bool {
 pub fn judge(exercise: Exercise, trial: Trial) -> Finding {
   spec verdict = result.verdict
   spec used = trial.run.times.processor_ms
+  spec most_used = used + trial.run.times.untimed_ms
   spec is_steady = are_within(trial.before, trial.after, exercise.tolerance_percent)
   spec allowed = trial.limit_ms(exercise)
 
   // Too slow takes calibrations that agree, and processor time that's over the limit.
   claim if verdict == :too_slow { is_steady and used > allowed }
-  claim if verdict == :within_time { trial.run.ending == :exited(0) and used <= allowed }
+  claim if verdict == :within_time { trial.run.ending == :exited(0) and most_used <= allowed }
   claim (verdict == :stuck_waiting)
     == (trial.run.ending == :stopped(:asleep) and trial.run.times.asleep_ms > exercise.wait_ms)
 
@@ -73,9 +75,9 @@ pub fn judge(exercise: Exercise, trial: Trial) -> Finding {
   claim if is_steady and trial.run.ending == :exited(0) {
     is_near = 4 * used <= 5 * allowed
     was_crowded = trial.run.times.machine_ms > 20 and 10 * trial.run.times.machine_ms > used
-    if used <= allowed {
+    if most_used <= allowed {
       verdict == :within_time
-    } else if is_near and was_crowded {
+    } else if used <= allowed or (is_near and was_crowded) {
       result.is_worth_repeating
     } else {
       verdict == :too_slow
@@ -90,6 +92,7 @@ pub fn judge(exercise: Exercise, trial: Trial) -> Finding {
   limit_ms = trial.limit_ms(exercise)
   if run.times.processor_ms <= limit_ms {
     return match run.ending {
+      :exited(0) if run.times.most_processor_ms() > limit_ms => :work_untimed
       :exited(0) => :within_limit
       :exited(_) | :killed(_) => :program_failed
       :stopped(_) => :stopped_early
@@ -120,10 +123,14 @@ pub proof fn waiting_is_never_blamed(exercise: Exercise, quiet: Trial, busy: Tri
   require busy.run.times.processor_ms == quiet.run.times.processor_ms
   require busy.run.times.asleep_ms == quiet.run.times.asleep_ms
   require busy.run.times.machine_ms >= quiet.run.times.machine_ms
+  require busy.run.times.untimed_ms >= quiet.run.times.untimed_ms
 
   spec was = judge(exercise, quiet).verdict
   spec now = judge(exercise, busy).verdict
-  claim now == was or (was == :too_slow and now == :unable_to_judge)
+  spec is_more_doubtful = busy.run.times.untimed_ms > quiet.run.times.untimed_ms
+  claim now == was
+    or (now == :unable_to_judge
+      and (was == :too_slow or (was == :within_time and is_more_doubtful)))
 }
 
 // The limit that a run is held to doesn't shrink when either of its calibrations is slower.

@@ -60,3 +60,14 @@ test "a calibration that's slow enough to disagree doesn't take a pass away" {
   trial = Trial { before: timed(5000, 8000), run: ran(2200), after }
   expect judge(sorting(), trial) == :within_limit
 }
+
+test "work that may have gone untimed can hold back a pass, but is never charged" {
+  (processor_ms, untimed_ms, expected) = each(
+    (Size(46), Size(1954), Finding.within_limit),
+    (Size(46), Size(1955), Finding.work_untimed),
+    (Size(2000), Size(1_000_000), Finding.work_untimed),
+    (Size(2501), Size(3000), Finding.over_limit),
+  )
+  times = Times { processor_ms, machine_ms: untimed_ms, untimed_ms }
+  expect when_steady(Run { times, ending: :exited(0) }) == expected
+}
