@@ -3,6 +3,7 @@ import ./bench { Bench, Trouble }
 import ./budget { Budget }
 import ./calibration
 import ./exercise { Exercise }
+import ./promises
 import ./student { Student }
 import ./verdict { Trial, Verdict }
 
@@ -21,6 +22,24 @@ pub fn Attempt.is_worth_repeating(self, exercise: Exercise) -> Bool {
 }
 
 fn measure(exercise: Exercise) -> Attempt {
+  // What's judged is one run, between two calibrations of its own CPU, with a budget from the
+  // first.
+  claim before Student.run(run_cpu, budget) {
+    last Bench.calibrate(run_cpu) returned first and budget == Budget(exercise, first)
+  }
+
+  claim if succeeds {
+    result is :measured(on, trial)
+      and Bench.calibrate.calls.size == 2
+      and Bench.calibrate(on) returned (trial.before)
+      and last Student.run(on, _) returned :ran(ran)
+      and ran == trial.run
+      and last Bench.calibrate(on) returned second
+      and second == trial.after
+  }
+
+  claim before Bench.calibrate(_) { Student.run.calls.size == Bench.calibrate.calls.size }
+
   cpu = bench.choose_cpu()
   before = Bench.calibrate(cpu)
   run = match Student.run(cpu, Budget(exercise, before)) {
@@ -50,11 +69,16 @@ pub fn grade(exercise: Exercise) -> Attempts {
   claim result.size == exercise.max_attempts
     or not result[result.size - 1].is_worth_repeating(exercise)
 
+  claim every index in 0..result.size - 1 {
+    promises.bears_out(exercise, result[index], :unable_to_judge)
+  }
+
   var attempts = List<Attempt>()
   loop {
     invariant Student.run.calls.size <= attempts.size < exercise.max_attempts
 
     latest = attempt(exercise)
+    proof promises.verdict_is_borne_out(exercise, latest)
     attempts.push(latest)
     if attempts.size == exercise.max_attempts or not latest.is_worth_repeating(exercise) {
       return attempts
@@ -69,5 +93,8 @@ pub fn final_verdict(exercise: Exercise, attempts: Attempts) -> Verdict {
       and calibration.are_within(trial.before, trial.after, exercise.tolerance_percent)
   }
 
+  claim promises.bears_out(exercise, attempts[attempts.size - 1], result)
+
+  proof promises.verdict_is_borne_out(exercise, attempts[attempts.size - 1])
   attempts[attempts.size - 1].verdict(exercise)
 }

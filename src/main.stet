@@ -9,6 +9,7 @@ import ./calibration { Percent }
 import ./exercise { AttemptCap, Exercise }
 import ./exercise_file
 import ./grading
+import ./promises
 import ./redirects { Redirects }
 import ./reference
 import ./report
@@ -95,6 +96,18 @@ fn grade(file: Path, words: Words, streams: Streams) -> u8 {
 // The attempts are reported even after a signal, so that Ctrl-C doesn't hide one.
 fn grade_and_report(exercise: Exercise) -> u8 {
   claim Student.run.calls.size <= exercise.max_attempts
+
+  // What's printed is the report of all the attempts, and the exit code is for their verdict.
+  claim if succeeds {
+    any grading.grade(graded) returned made {
+      decided = grading.final_verdict(exercise, made)
+      graded == exercise
+        and io.printed() == report.write(exercise, made).bytes
+        and promises.is_fair(exercise, made, decided)
+        and result == exit_code_for(decided)
+        and (result == 0) == (decided == :within_time)
+    }
+  }
 
   attempts = grading.grade(exercise)
   tasks.uncanceled(forever, () => io.write_stdout(report.write(exercise, attempts)))

@@ -1,0 +1,68 @@
+// What a verdict means to the student who gets it, in terms of what was measured. These definitions
+// don't ask how a run is judged, so a slip there can't change them too.
+import ./calibration { are_within, slowest_agreeing }
+import ./exercise { Exercise }
+import ./grading { Attempt }
+import ./limit { scaled_ms }
+import ./verdict { Trial, Verdict }
+
+// The limit is also no longer than either calibration could justify.
+spec fn finished_in_time(exercise: Exercise, trial: Trial) -> Bool {
+  most_used = trial.run.times.processor_ms + trial.run.times.untimed_ms
+  tolerance = exercise.tolerance_percent
+  trial.run.ending == :exited(0)
+    and most_used <= trial.limit_ms(exercise)
+    and most_used <= scaled_ms(exercise, slowest_agreeing(trial.before, tolerance))
+    and most_used <= scaled_ms(exercise, slowest_agreeing(trial.after, tolerance))
+}
+
+// Only processor time counts, and no kind of waiting.
+spec fn was_too_slow(exercise: Exercise, trial: Trial) -> Bool {
+  used = trial.run.times.processor_ms
+  are_within(trial.before, trial.after, exercise.tolerance_percent)
+    and used > trial.limit_ms(exercise)
+    and used > scaled_ms(exercise, trial.before)
+    and used > scaled_ms(exercise, trial.after)
+}
+
+spec fn overslept(exercise: Exercise, trial: Trial) -> Bool {
+  trial.run.ending == :stopped(:asleep) and trial.run.times.asleep_ms > exercise.wait_ms
+}
+
+// No disturbance excuses a run that's more than a quarter over its limit.
+spec fn is_clear_cut(exercise: Exercise, trial: Trial) -> Bool {
+  is_far_over = 4 * trial.run.times.processor_ms > 5 * trial.limit_ms(exercise)
+  finished_in_time(exercise, trial)
+    or overslept(exercise, trial)
+    or (was_too_slow(exercise, trial) and is_far_over)
+}
+
+pub spec fn bears_out(exercise: Exercise, attempt: Attempt, decided: Verdict) -> Bool {
+  :measured(_, trial) = attempt else return decided == :unable_to_judge
+  match decided {
+    :within_time => finished_in_time(exercise, trial)
+    :too_slow => was_too_slow(exercise, trial)
+    :stuck_waiting => overslept(exercise, trial)
+    :unable_to_judge => not is_clear_cut(exercise, trial)
+  }
+}
+
+// The last attempt bears the verdict out, and no clear result before it was passed over.
+pub spec fn is_fair(exercise: Exercise, attempts: [Attempt], decided: Verdict) -> Bool {
+  attempts.size > 0
+    and bears_out(exercise, attempts[attempts.size - 1], decided)
+    and every index in 0..attempts.size - 1 {
+      bears_out(exercise, attempts[index], :unable_to_judge)
+    }
+}
+
+pub proof fn verdict_is_borne_out(exercise: Exercise, attempt: Attempt) {
+  claim bears_out(exercise, attempt, attempt.verdict(exercise))
+
+  if attempt is :measured(_, trial) {
+    verdict.disturbance_buys_no_more_than_the_tolerance(exercise, trial)
+    if attempt.verdict(exercise) == :too_slow {
+      verdict.too_slow_by_both_calibrations(exercise, trial)
+    }
+  }
+}
