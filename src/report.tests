@@ -13,6 +13,10 @@ test "a report shows each attempt's arithmetic" {
   expect write(sorting(), [:measured(2, disturbed), :measured(0, steady)]) == """
     Teacher's limit: 2.000 s on the processor
     Mix: 70% calculation, 30% memory work
+    Sleep allowed: 5.000 s
+    Busy machine: a wait for it of over 0.020 s, and over 10% of the processor time
+    Borderline: up to 25% over the limit, which isn't too slow on a busy machine
+    Rounding: counted times down, and drifts, slowdowns and limits up
 
     Attempt 1 of at most 3, on CPU 2
       Workload       Before     After  Drift  Counted / teacher's = slowdown

@@ -9,10 +9,10 @@ pub const borderline_percent = 25
 
 // A run is crowded if it waited for the machine for more than this share of its processor time.
 // Other work then had turns with its caches, which costs processor time too.
-const crowded_percent = 10
+pub const crowded_percent = 10
 
 // Shorter waits than this can't be told from the cost of starting and watching a program.
-const unnoticed_wait_ms = 20
+pub const unnoticed_wait_ms = 20
 
 pub table Verdict | words: Str {
   within_time     | "within time"
