@@ -1,9 +1,14 @@
 // How a teacher works out a limit and a finding, from the numbers that a report gives. The spec
 // functions call none of the program's arithmetic, or they'd be no check on it.
-import ./calibration { Micros }
+import ./calibration { drift_tenths }
 import ./exercise { Exercise }
 import ./limit
 import ./verdict { Finding, Trial }
+
+// The thresholds at the top of a report.
+pub const busy_wait_ms = 20
+pub const busy_percent = 10
+pub const borderline_percent = 25
 
 // One workload's times, as in its row of the report.
 pub spec data Row { before: Int, after: Int, teachers: Int, tolerance: Int }
@@ -57,12 +62,14 @@ pub spec fn finding(exercise: Exercise, trial: Trial) -> Finding {
   times = trial.run.times
   ending = trial.run.ending
   allowed = limit_ms(exercise, trial)
-  was_busy = times.machine_ms > 20 and 10 * times.machine_ms > times.processor_ms
+  was_busy =
+    times.machine_ms > busy_wait_ms and 100 * times.machine_ms > busy_percent * times.processor_ms
 
   if ending == :stopped(:asleep) and times.asleep_ms > exercise.wait_ms { return :slept_too_long }
   if times.processor_ms > allowed {
     if not is_steady(exercise, trial) { return :calibrations_disagree }
-    if was_busy and 4 * times.processor_ms <= 5 * allowed { return :crowded_near_limit }
+    is_borderline = 100 * (times.processor_ms - allowed) <= borderline_percent * allowed
+    if was_busy and is_borderline { return :crowded_near_limit }
     return :over_limit
   }
 
@@ -72,32 +79,19 @@ pub spec fn finding(exercise: Exercise, trial: Trial) -> Finding {
 }
 
 pub proof fn gives_the_programs_answers(exercise: Exercise, trial: Trial) {
-  claim calculation(exercise, trial).counted() == trial.counted(exercise).calculation_us
-  claim memory(exercise, trial).counted() == trial.counted(exercise).memory_us
+  spec counted = trial.counted(exercise)
+  spec first = calculation(exercise, trial)
+  claim first.counted() == counted.calculation_us
+  claim first.drift() == drift_tenths(trial.before.calculation_us, trial.after.calculation_us)
+  claim first.slowdown()
+    == limit.slowdown(counted.calculation_us, exercise.reference.calculation_us)
+
+  spec second = memory(exercise, trial)
+  claim second.counted() == counted.memory_us
+  claim second.drift() == drift_tenths(trial.before.memory_us, trial.after.memory_us)
+  claim second.slowdown() == limit.slowdown(counted.memory_us, exercise.reference.memory_us)
+
   claim is_steady(exercise, trial) == trial.calibrations_agree(exercise)
   claim limit_ms(exercise, trial) == trial.limit_ms(exercise)
   claim finding(exercise, trial) == verdict.judge(exercise, trial)
-
-  same_drift(calculation(exercise, trial), trial.before.calculation_us, trial.after.calculation_us)
-  same_drift(memory(exercise, trial), trial.before.memory_us, trial.after.memory_us)
-
-  spec counted = trial.counted(exercise)
-  same_slowdown(
-    calculation(exercise, trial),
-    counted.calculation_us,
-    exercise.reference.calculation_us,
-  )
-  same_slowdown(memory(exercise, trial), counted.memory_us, exercise.reference.memory_us)
-}
-
-pub proof fn same_drift(row: Row, before: Micros, after: Micros) {
-  require row.before == before, row.after == after
-
-  claim row.drift() == calibration.drift_tenths(before, after)
-}
-
-pub proof fn same_slowdown(row: Row, counted: Micros, teachers: Micros) {
-  require row.counted() == counted, row.teachers == teachers
-
-  claim row.slowdown() == limit.slowdown(counted, teachers)
 }

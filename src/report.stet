@@ -1,19 +1,30 @@
 // Writes out every attempt, with all the numbers that it takes to check the verdict by hand.
 import unicode
 import unix { SignalKind }
+import ./by_hand
 import ./calibration { Micros }
 import ./exercise { Exercise }
 import ./grading { Attempt, Attempts }
 import ./limit
+import ./report_spec
 import ./run { Ending, Times }
 import ./verdict { Trial }
 
 type Tenths = Decimal(1)
 type Thousandths = Decimal(3)
 
-fn seconds(ms: Int) -> Text { "{Thousandths.units(ms)} s" }
+fn seconds(ms: Int) -> Text {
+  claim if ms >= 0 { result == report_spec.seconds(ms) }
+
+  "{Thousandths.units(ms)} s"
+}
 
 fn terms(exercise: Exercise) -> Text {
+  claim result == report_spec.terms(exercise)
+
+  prove seconds(exercise.limit_ms) == report_spec.seconds(exercise.limit_ms)
+  prove seconds(exercise.wait_ms) == report_spec.seconds(exercise.wait_ms)
+  prove seconds(20) == report_spec.seconds(20)
   memory = exercise.memory_percent
   """
     Teacher's limit: {seconds(exercise.limit_ms)} on the processor
@@ -45,11 +56,19 @@ fn workload_row(
   ]
 }
 
-fn workload_table(exercise: Exercise, trial: Trial) -> Text {
+const alignments: List<unicode.Align> = [:left, :right, :right, :right, :left]
+
+fn workload_rows(exercise: Exercise, trial: Trial) -> List<List<Text>> {
+  claim result.size == 3
+  claim result[0] == ["  Workload", "Before", "After", "Drift", "Counted / teacher's = slowdown"]
+  claim report_spec.is_row(result[1], "calculation", by_hand.calculation(exercise, trial))
+  claim report_spec.is_row(result[2], "memory", by_hand.memory(exercise, trial))
+
+  proof by_hand.gives_the_programs_answers(exercise, trial)
   Trial { before, after, .. } = trial
   counted = trial.counted(exercise)
   reference = exercise.reference
-  rows: List<List<Text>> = [
+  [
     ["  Workload", "Before", "After", "Drift", "Counted / teacher's = slowdown"],
     workload_row(
       "calculation",
@@ -66,11 +85,12 @@ fn workload_table(exercise: Exercise, trial: Trial) -> Text {
       reference.memory_us,
     ),
   ]
-
-  unicode.format_table(rows, [:left, :right, :right, :right, :left])
 }
 
 fn agreement(exercise: Exercise, trial: Trial) -> Text {
+  claim result == report_spec.agreement(exercise, trial)
+
+  proof by_hand.gives_the_programs_answers(exercise, trial)
   tolerance = exercise.tolerance_percent
   if trial.calibrations_agree(exercise) {
     "within {tolerance}%, so the slower times count"
@@ -80,6 +100,9 @@ fn agreement(exercise: Exercise, trial: Trial) -> Text {
 }
 
 fn arithmetic(exercise: Exercise, trial: Trial) -> Text {
+  claim result == report_spec.arithmetic(exercise, trial)
+
+  proof by_hand.gives_the_programs_answers(exercise, trial)
   counted = trial.counted(exercise)
   calculation = slowdown(counted.calculation_us, exercise.reference.calculation_us)
   memory = slowdown(counted.memory_us, exercise.reference.memory_us)
@@ -88,13 +111,15 @@ fn arithmetic(exercise: Exercise, trial: Trial) -> Text {
 }
 
 fn waits(times: Times) -> Text {
+  claim result == report_spec.waits(times.machine_ms, times.asleep_ms)
+
   "{seconds(times.machine_ms)} for the machine and {seconds(times.asleep_ms)} asleep, not charged"
 }
 
-// Most runs have no such line.
-fn untimed_line(times: Times) -> Text {
-  if times.untimed_ms == 0 { return "" }
-  "\n  Untimed      {seconds(times.untimed_ms)} of that wait may be work, by children that weren't waited for"
+fn doubt(times: Times) -> Text {
+  claim result == report_spec.doubt(times.untimed_ms)
+
+  "{seconds(times.untimed_ms)} of that wait may be work, by children that weren't waited for"
 }
 
 fn signal_name(number: Int) -> Text {
@@ -103,6 +128,8 @@ fn signal_name(number: Int) -> Text {
 }
 
 fn describe_ending(ending: Ending) -> Text {
+  claim result == report_spec.ending(ending)
+
   match ending {
     :exited(code) => "exited with code {code}"
     :killed(signal) => "killed by {signal_name(signal)}"
@@ -113,10 +140,17 @@ fn describe_ending(ending: Ending) -> Text {
 }
 
 fn reasoning(exercise: Exercise, trial: Trial) -> Text {
+  claim result == report_spec.finding(exercise, trial) by { cases verdict.judge(exercise, trial) }
+
+  proof by_hand.gives_the_programs_answers(exercise, trial)
   used = seconds(trial.run.times.processor_ms)
   most_used = seconds(trial.run.times.most_processor_ms())
   allowed = seconds(trial.limit_ms(exercise))
   asleep = seconds(trial.run.times.asleep_ms)
+  prove used == report_spec.seconds(trial.run.times.processor_ms)
+  prove most_used == report_spec.seconds(trial.run.times.processor_ms + trial.run.times.untimed_ms)
+  prove allowed == report_spec.seconds(by_hand.limit_ms(exercise, trial))
+  prove "{verdict.borderline_percent}" == "25"
   match verdict.judge(exercise, trial) {
     :within_limit => "{used} <= {allowed}, and the program finished"
     :over_limit => "{used} > {allowed}, and the calibrations agree"
@@ -130,18 +164,39 @@ fn reasoning(exercise: Exercise, trial: Trial) -> Text {
   }
 }
 
+fn lines_below_table(exercise: Exercise, trial: Trial) -> List<Text> {
+  claim result == report_spec.lines_below_table(exercise, trial)
+
+  times = trial.run.times
+  var lines: List<Text> = [
+    "  Drift        {agreement(exercise, trial)}",
+    "  Limit        {arithmetic(exercise, trial)}",
+    "  Processor    {seconds(times.processor_ms)}",
+    "  Waiting      {waits(times)}",
+  ]
+
+  if times.untimed_ms > 0 { lines.push("  Untimed      {doubt(times)}") }
+  lines.push("  Ending       {describe_ending(trial.run.ending)}")
+  lines.push("  Finding      {reasoning(exercise, trial)}")
+  lines
+}
+
 fn describe_trial(exercise: Exercise, trial: Trial) -> Text {
-  workload_table(exercise, trial) + """
-      Drift        {agreement(exercise, trial)}
-      Limit        {arithmetic(exercise, trial)}
-      Processor    {seconds(trial.run.times.processor_ms)}
-      Waiting      {waits(trial.run.times)}{untimed_line(trial.run.times)}
-      Ending       {describe_ending(trial.run.ending)}
-      Finding      {reasoning(exercise, trial)}
-    """
+  claim result
+    == unicode.format_table(workload_rows(exercise, trial), alignments)
+      + report_spec.lines_below_table(exercise, trial).join("\n")
+
+  table = unicode.format_table(workload_rows(exercise, trial), alignments)
+  table + lines_below_table(exercise, trial).join("\n")
 }
 
 fn describe_attempt(exercise: Exercise, number: Int, attempt: Attempt) -> Text {
+  claim result == match attempt {
+    :measured(cpu, trial) => "Attempt {number} of at most {exercise.max_attempts}, on CPU {cpu}\n{describe_trial(exercise, trial)}"
+    :abandoned(trouble) =>
+      "Attempt {number} of at most {exercise.max_attempts}\n  Abandoned    {trouble.reason}"
+  }
+
   heading = "Attempt {number} of at most {exercise.max_attempts}"
   match attempt {
     :measured(cpu, trial) => "{heading}, on CPU {cpu}\n{describe_trial(exercise, trial)}"
@@ -150,12 +205,19 @@ fn describe_attempt(exercise: Exercise, number: Int, attempt: Attempt) -> Text {
 }
 
 fn conclusion(exercise: Exercise, attempts: Attempts) -> Text {
+  claim result == report_spec.conclusion(exercise, attempts[attempts.size - 1]) by {
+    if attempts[attempts.size - 1] is :measured(_, trial) {
+      by_hand.gives_the_programs_answers(exercise, trial)
+    }
+  }
+
   "Verdict: {grading.final_verdict(exercise, attempts).words}"
 }
 
 fn paragraphs(exercise: Exercise, attempts: Attempts) -> List<Text> {
   // Every attempt has a paragraph, in order, between the terms and the verdict.
   claim result.size == attempts.size + 2
+  claim result[0] == report_spec.terms(exercise)
   claim every index in 0..attempts.size {
     result[index + 1] == describe_attempt(exercise, index + 1, attempts[index])
   }
