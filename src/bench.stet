@@ -45,6 +45,10 @@ pub ThisComputer is Bench {
 
   // It lets go of the CPU afterward, so that watching the student's program doesn't crowd it.
   fn calibrate(edit self, cpu: Int) -> Calibration {
+    claim before Workloads.measure(_) {
+      last ProcessControl.set_affinity(kept) returned :done and kept == [cpu]
+    }
+
     allowed = Process.cpus()
     keep_to([cpu])
     measured = @workloads.measure()

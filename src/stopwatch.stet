@@ -29,7 +29,7 @@ pub type Stopwatch {
   // The processor time of every process that's been seen, by its ID and start time, and their sum.
   ns_seen: Map<(Int, Int), Int> = Map(),
   total_ns_seen: Int = 0,
-  processor_ms: Size = 0,
+  pub readonly processor_ms: Size = 0,
 }
 
 pub fn Stopwatch.new() -> Stopwatch { Stopwatch {} }

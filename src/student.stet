@@ -82,6 +82,8 @@ fn watch(
   started: MonotonicTime,
   edit stopwatch: Stopwatch,
 ) -> Overrun? {
+  claim if succeeds and result == :processor { stopwatch.processor_ms > budget.processor_ms }
+
   // There's no keeper to find if the program has already ended.
   keeper = processes.stat(Exec.pid(child))?.parent
   while not ends_within(child, time_to_next_look(stopwatch)) {
@@ -99,6 +101,14 @@ fn watch(
 }
 
 fn Program.measure(self, cpu: Int, budget: Budget) -> Run {
+  claim exec.start.calls.size <= 1
+
+  // It's only killed for going over its budget, and the time that's judged bears that out.
+  claim before Exec.signal(_, _, _) { last watch returned some(_) }
+  claim if succeeds and result.ending == :stopped(:processor) {
+    budget.overrun(result.times) == :processor
+  }
+
   processes.check_support()
   child = @start(cpu)
   started = Clock.monotonic()
