@@ -14,6 +14,9 @@ test "terms that make no sense are refused" with scenarios {
     ("--limit 2s --memory 30 --wait 2h", "from 1ms to 1h"),
     ("--limit 2s --memory 101", "--memory"),
     ("--limit 2s --memory 30 --attempts 0", "--attempts"),
+    ("--limit 2s --memory 30 --attempts 101", "--attempts"),
+    ("--limit 3600001ms --memory 30", "from 1ms to 1h"),
+    ("--limit 2s --memory 30 --wait 0s", "from 1ms to 1h"),
   )
   with_tool(() => {
     result = run_command("new sort.json {options}")

@@ -17,3 +17,11 @@ test "a clock that stands still, or leaps, gives no calibration" {
   expect median_micros([0, 0, 0]) is none
   expect median_micros([11_000_000_000]) is none
 }
+
+// If this fails, raise `version` too. Otherwise the exercise files that have been handed out would
+// scale their limits by times for other work.
+test "the workloads are those of their version" {
+  expect (version, calculate(1), table_slots, jumps, slots_per_cache_line)
+    == (1, 4_622_654_481_812_462_512, 1 << 24, 20_000, 16)
+  expect use_memory(jump_table(1 << 12), 1) == 525_313
+}

@@ -17,7 +17,9 @@ eventually() {
 # interrupt SIGNAL CODE
 interrupt() {
   rm -f child
-  "$PROGRAM" run sort.json -- sh -c 'sleep 60 & echo $! > child; wait' > report &
+  # A shell's background jobs would ignore SIGINT.
+  perl -e '$SIG{$_} = "DEFAULT" for qw(INT HUP); exec @ARGV' \
+    "$PROGRAM" run sort.json -- sh -c 'sleep 60 & echo $! > child; wait' > report &
   grader=$!
   eventually test -s child
   kill "-$1" "$grader"
@@ -27,10 +29,12 @@ interrupt() {
   eventually test ! -e "/proc/$(cat child)"
 }
 
-interrupt TERM 143
-reported "Attempt 1 of"
-reported "the grader was interrupted"
-reported "Verdict: unable to judge"
+for signal in "TERM 143" "INT 130" "HUP 129"; do
+  interrupt $signal
+  reported "Attempt 1 of"
+  reported "the grader was interrupted"
+  reported "Verdict: unable to judge"
+done
 
 # There can't be a report after this, but the program still mustn't live on.
 interrupt KILL 137
