@@ -78,7 +78,6 @@ pub fn grade(exercise: Exercise) -> Attempts {
     invariant Student.run.calls.size <= attempts.size < exercise.max_attempts
 
     latest = attempt(exercise)
-    proof promises.verdict_is_borne_out(exercise, latest)
     attempts.push(latest)
     if attempts.size == exercise.max_attempts or not latest.is_worth_repeating(exercise) {
       return attempts

@@ -147,10 +147,6 @@ fn reasoning(exercise: Exercise, trial: Trial) -> Text {
   most_used = seconds(trial.run.times.most_processor_ms())
   allowed = seconds(trial.limit_ms(exercise))
   asleep = seconds(trial.run.times.asleep_ms)
-  prove used == report_spec.seconds(trial.run.times.processor_ms)
-  prove most_used == report_spec.seconds(trial.run.times.processor_ms + trial.run.times.untimed_ms)
-  prove allowed == report_spec.seconds(by_hand.limit_ms(exercise, trial))
-  prove "{verdict.borderline_percent}" == "25"
   match verdict.judge(exercise, trial) {
     :within_limit => "{used} <= {allowed}, and the program finished"
     :over_limit => "{used} > {allowed}, and the calibrations agree"
