@@ -176,6 +176,13 @@ test "a program that ignores SIGCHLD can still be seen to sleep" {
   expect watch.times(5s) == Times { asleep_ms: 5000 }
 }
 
+// A running thread's figures only move at the kernel's tick, and it can start a child in between.
+test "a program that's awake is in doubt, though its figures haven't changed" {
+  var watch = Stopwatch()
+  for look in 0..=3 { watch.see(1ms * look, [ignoring_children(awake(1, 0))]) }
+  expect watch.times(3ms) == Times { machine_ms: 3, untimed_ms: 3 }
+}
+
 fn process(pid: Int, parent: Int, reaped_faults: Size = 0) -> Member {
   member = awake(pid, 0)
   Member { ..member, stat: Stat { ..member.stat, parent, reaped_faults } }
@@ -195,6 +202,7 @@ test "a child that vanishes was dropped, unless somebody waited for it" {
 
   expect not is_doubted([all, without, [keeper, process(2, 1, reaped_faults: 9)]])
   expect not is_doubted([all, without, [process(1, 0, reaped_faults: 9), parent]])
+  expect not is_doubted([all, all, without, [keeper, process(2, 1, reaped_faults: 9)]])
   expect not is_doubted([all, without, all, without])  // A look can miss a child that's there.
 }
 
