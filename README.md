@@ -27,6 +27,10 @@ That prints a report, with a paragraph for each attempt:
 
     Teacher's limit: 2.000 s on the processor
     Mix: 70% calculation, 30% memory work
+    Sleep allowed: 5.000 s
+    Busy machine: a wait for it of over 0.020 s, and over 10% of the processor time
+    Borderline: up to 25% over the limit, which isn't too slow on a busy machine
+    Rounding: counted times down, and drifts, slowdowns and limits up
 
     Attempt 1 of at most 3, on CPU 0
       Workload      Before    After  Drift  Counted / teacher's = slowdown
@@ -46,7 +50,7 @@ That prints a report, with a paragraph for each attempt:
 | within time | 0 | It exited with 0, inside the scaled limit |
 | too slow | 3 | It went over the limit, and the calibrations agree |
 | stuck waiting | 4 | It was stopped for sleeping or blocking too long |
-| unable to judge | 5 | It failed or couldn't be run, or every attempt was disturbed |
+| unable to judge | 5 | It failed or couldn't be run, or every attempt was disturbed or had too much untimed work |
 
 Exit code 2 means that an option or a file couldn't be used, or the report couldn't be written.
 
@@ -54,28 +58,48 @@ A run that's over the limit is repeated if its calibrations disagree, or if it's
 on a busy machine. So is one that the machine didn't let finish. The program's output and errors are
 discarded, unless `--output` and `--errors` name files for them.
 
+If a program ignores SIGCHLD or sets SA_NOCLDWAIT, Linux drops its children's time when they end. It's
+charged for what was seen of them, and an `Untimed` line says how much of its wait may have been more
+work. It passes only if there's room in the limit for both. Waiting for its children avoids that.
+
 `fairlimit` doesn't check the program's answer, and **it isn't a sandbox**: the program has your
 rights, so a hostile one could tamper with the grading. It needs a kernel that has `schedstat` and
 `children` in /proc/PID/task/TID, and about 70 MB of memory.
 
 ## What's proved, and what's tested
 These are proved, whatever times are measured:
-- A run is never too slow when its calibrations disagree beyond tolerance, or when it was inside the
-  limit that either one gives.
+- The verdict that's printed means what it says (src/promises.stet):
+  - *Within time:* the last run exited with 0 inside the limit, even counting its untimed work.
+  - *Too slow:* its calibrations agree, and its processor time is over the limit that either gives.
+  - *Stuck waiting:* it was stopped, and its measured sleep was over the allowance.
+  - *Unable to judge:* no attempt finished in time or was stuck, and none was over its limit by more
+    than 25% with calibrations that agree.
+- A verdict's exit code is 0 only for within time.
+- Every attempt has its paragraph, in order. Each line and table cell shows the numbers that were set
+  and measured, or what working them out by hand gives, and so does the verdict. src/by_hand.stet has
+  that arithmetic and src/report_spec.stet the text, both written apart from the program's own.
 - A slower calibration never gives a shorter limit, and never takes a pass away. Slowing just one of
   the two gains no more than the tolerance allows.
 - A computer that's N times as slow at both workloads, for a whole number N, gets N times the limit.
   Rounding in the scaling never shortens a limit.
-- A program is run no more often than the exercise allows, and is repeated only after a disturbed
-  run. Each attempt gets its own paragraph for the report, in order.
-- A run is within time only if it exited with 0 inside the limit, and stuck only if its measured
-  sleep was over the allowance. A longer measured wait for the machine never makes it too slow or
-  stuck.
-- The processor time at which a program is to be stopped is past any chance of passing.
+- A program is run no more often than the exercise allows, and is repeated only after a run that was
+  disturbed or had too much untimed work. Each run that's judged is between two calibrations on one CPU.
+- A longer measured wait for the machine never makes a run too slow or stuck.
+- A program is only killed for its processor time when that's past any chance of passing.
 
-The measuring is only tested: timing the workloads, reading /proc, telling sleep from waiting for the
-machine, and starting and stopping programs. So are the report's wording and printing, the exit codes
-and the exercise file. The scripts in test/ try real programs, including on a crowded CPU.
+The proofs stop at the measuring, which is only tested: timing the workloads, reading /proc, adding
+up children's time, noticing dropped children, telling sleep and untimed work from waiting for the
+machine, and starting and stopping programs. So are lining up the table, joining the paragraphs, the
+other exit codes, the checks on `--input`, `--output` and `--errors`, and the exercise file. The
+ranges of the options and of the file's values are checked when they're read.
+
+src/read_back.tests works generated reports out again from their text alone. The scripts in test/ try
+real programs, including on a crowded CPU. They need bash, perl and taskset.
+
+Dropped children are found by looking at the program every 10 ms, and every 1 ms once it's known to
+drop them, so the untimed figure is only good to about one look. Their time can still be missed
+altogether if no look catches the parent ignoring SIGCHLD, or catches a child that the parent then
+outlives by two looks. The figure is also too low if the program moves itself onto more CPUs.
 
 How closely two workloads predict a given program's speed on other hardware is neither proved nor
 tested. Try a model solution on an old computer, and leave room in the limit.
