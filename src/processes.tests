@@ -77,3 +77,24 @@ test "the machine's count of processes is read, and never guessed"
   Fs.files["/proc/stat"] = copy "ctxt 99\n".bytes
   expect count_started() fails Garbled { .. }
 }
+
+// Adds a process that has one thread.
+fn show(edit disk: FakeDisk, pid: Int, state: Str, own: Int, reaped: Int, children: Str = "") {
+  line = "{pid} (sort) {state}{numbers()[1..]}".replace(" 11 2 30 4 ", " {own} 0 {reaped} 0 ")
+  disk.files["/proc/{pid}/stat"] = line.into_bytes()
+  disk.files["/proc/{pid}/task/{pid}/status"] = status(state).into_bytes()
+  disk.files["/proc/{pid}/task/{pid}/schedstat"] = copy schedstat.bytes
+  disk.files["/proc/{pid}/task/{pid}/children"] = copy children.bytes
+}
+
+fn ticks_in_tree(take disk: FakeDisk) -> Int {
+  members = with Fs, Disk, FileInfo, FileControl = take disk { tree(10) }
+  members.sum(member => member.stat.own_ticks + member.stat.reaped_ticks)
+}
+
+test "a child isn't counted again while its parent is collecting it" {
+  var disk = FakeDisk.new()
+  show(edit disk, 10, "R", own: 1, reaped: 90, children: "20 ")
+  show(edit disk, 20, "X", own: 90, reaped: 0)
+  expect ticks_in_tree(disk) == 91
+}
