@@ -98,3 +98,31 @@ test "a child isn't counted again while its parent is collecting it" {
   show(edit disk, 20, "X", own: 90, reaped: 0)
   expect ticks_in_tree(disk) == 91
 }
+
+// A child's stages, in order, with the state that Linux shows for each.
+table Stage  | state: Str | is_listed: Bool | is_in_parents_time: Bool {
+  running    | "R"        | true            | false
+  ended      | "Z"        | true            | false
+  claimed    | "X"        | true            | false
+  handed_up  | "X"        | true            | true
+  taken_away | ""         | false           | true
+}
+
+data Child { stage: Stage, own: u8, reaped: u8 }
+
+test "whatever stage each child is at, no work is counted twice" (children: List<Child>) {
+  var disk = FakeDisk.new(), listed = "", reaped = 0, worked = 0, on_its_way = 0
+  for index, child in children {
+    (pid, ticks) = (20 + index, Int(child.own) + child.reaped)
+    worked += ticks
+    if child.stage == :claimed { on_its_way += ticks }
+    if child.stage.is_in_parents_time { reaped += ticks }
+    if child.stage.is_listed {
+      show(edit disk, pid, child.stage.state, child.own, child.reaped)
+      listed.add("{pid} ")
+    }
+  }
+
+  show(edit disk, 10, "R", 0, reaped, listed)
+  expect worked - on_its_way <= ticks_in_tree(disk) <= worked
+}
