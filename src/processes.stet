@@ -86,8 +86,17 @@ fn read_in(folder: Path, name: Str) -> List<u8>? {
   unless_gone(folder, () => io.read("{folder}/{name}"))
 }
 
+// A process in state X is being collected, and its time may already have been added to its
+// parent's.
+fn is_being_collected(contents: [u8]) -> Bool {
+  contents.cut_last(')') is (_, some(after_name)) and after_name.starts_with(" X")
+}
+
+// Returns none if the process is gone, or is being collected.
 pub fn stat(pid: Int) -> Stat? {
-  parse_stat(try read_in("/proc/{pid}", "stat")) else fail Garbled { file: "/proc/{pid}/stat" }
+  contents = try read_in("/proc/{pid}", "stat")
+  if is_being_collected(contents) { return none }
+  parse_stat(contents) else fail Garbled { file: "/proc/{pid}/stat" }
 }
 
 // Also adds its children to `found`.
