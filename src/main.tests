@@ -80,3 +80,13 @@ test "a file that the grader may not open is refused" with scenarios {
     expect result.stderr.contains(complaint)
   })
 }
+
+test "an output isn't written over the student's script" with scenarios {
+  with_tool(() => {
+    write_file("sort.json", exercise_file.encode(sorting()))
+    write_file("sort.py", "while True: pass")
+    result = run_command("run sort.json --output sort.py -- python3 sort.py")
+    expect result is CommandResult { exit_code: 2, stdout: "", .. }
+    expect result.stderr.contains("--output needs a file of its own")
+  })
+}
