@@ -37,6 +37,29 @@ refused "needs a file of its own" --output report
 refused "needs a file of its own" --output /dev/stdout
 refused "needs a file of its own" --errors /dev/stderr
 
+# Nothing that a run is given may be written over, whatever it's for and however it's spelled.
+cp sort.json given
+chmod +x given
+ln -s given soft
+ln given hard
+for option in --output --errors; do
+  for name in given "$PWD/given" here/given soft hard; do
+    for use in "given -- true" "sort.json --input given -- true" "sort.json -- ./given" \
+      "sort.json -- sh given" "sort.json -- cat -- here/given" "sort.json -- cat soft"; do
+      code=0
+      "$PROGRAM" run "$option" "$name" $use > report 2> complaints || code=$?
+      cmp -s sort.json given || fail "$option $name $use: the file was written over"
+      [ "$code" = 2 ] || fail "$option $name $use: exited with $code"
+      grep -q "needs a file of its own" complaints || fail "$option $name $use: $(cat complaints)"
+    done
+  done
+done
+
+# A program's words needn't be files, and a bare name is looked up in PATH.
+long=$(printf '%05000d' 0)
+judged 0 "within time" sort.json --output echo -- echo "" "$long" sort.json/x /etc/passwd pipe .
+[ "$(cat echo)" = " $long sort.json/x /etc/passwd pipe ." ]
+
 # Two different files are accepted, whether they're new or not.
 for word in longer short; do
   judged 0 "within time" sort.json --output out --errors err -- sh -c "echo $word; echo oops >&2"
