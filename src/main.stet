@@ -21,7 +21,7 @@ type Command =
   | new(exercise: cli.File, Terms)  // calibrate the teacher's computer, and write an exercise file
   | run(exercise: cli.File, program: Words, Streams)  // judge a student's program, given after --
 
-type Words = List<Text> where it.size > 0
+type Words = List<cli.Setting> where it.size > 0
 
 type Span = Duration
   where 1ms <= it <= 1h and it.micros() % 1000 == 0, "has to be whole milliseconds, from 1ms to 1h"
@@ -75,6 +75,16 @@ fn create(file: Path, terms: Terms) -> u8 {
   0
 }
 
+// The words that may name a file here. A program's name is looked up in PATH if it has no slash.
+fn possible_files(words: Words) -> List<Path> {
+  var files = List<Path>()
+  for index, word in words {
+    if index > 0 or word.text().has('/') { files.push("{word.setting()}") }
+  }
+
+  files
+}
+
 fn grade(file: Path, words: Words, streams: Streams) -> u8 {
   exercise = exercise_file.decode(io.read(file))
   redirects = Redirects {
@@ -83,8 +93,8 @@ fn grade(file: Path, words: Words, streams: Streams) -> u8 {
     errors: streams.errors?.path(),
   }
 
-  redirects.prepare(file)
-  program = Program { words, redirects }
+  redirects.prepare(file, possible_files(words))
+  program = Program { words: words.map(word => "{word.text()}"), redirects }
   (exit_code, received) = with Student = program {
     sockets.until_signal([:int, :term, :hup], time_to_report, () => grade_and_report(exercise))
   }

@@ -10,7 +10,7 @@ pub data Redirects { input: Path? = none, output: Path? = none, errors: Path? = 
 //
 // A pipe won't do. As input it would be empty for a repeat, which would then pass with no work to
 // do. As output, a slow reader would make the program look stuck.
-pub fn Redirects.prepare(self, exercise: Path) {
+pub fn Redirects.prepare(self, exercise: Path, words: [Path]) {
   var in_use: List<Path> = [exercise, "/dev/stdout", "/dev/stderr"], created = List<Path>()
   if @input is some(input) {
     check_source(input) catch io.Error(e) { fail Trouble { reason: "--input can't be read: {e}" } }
@@ -19,7 +19,7 @@ pub fn Redirects.prepare(self, exercise: Path) {
 
   for (option, named) in [("--output", @output), ("--errors", @errors)] {
     destination = named else continue
-    reserve(option, destination, in_use, edit created) catch failure {
+    reserve(option, destination, in_use, words, edit created) catch failure {
       for file in created { io.remove(file, durable: false) }
       fail match failure {
         Trouble(trouble) => trouble
@@ -40,15 +40,26 @@ fn check_source(input: Path) {
 }
 
 // A new file is created first, since only the system can tell whether two names lead to it.
-fn reserve(option: Str, destination: Path, in_use: [Path], edit created: List<Path>) {
+fn reserve(
+  option: Str,
+  destination: Path,
+  in_use: [Path],
+  words: [Path],
+  edit created: List<Path>,
+) {
   if io.stat(destination) is some(stat) and stat.kind != :file {
     fail Trouble { reason: "{option} has to be an ordinary file, or be left out" }
   }
 
   if touch(destination) { created.push(destination) }
-  if in_use.any(other => io.is_same_file(destination, other)) {
-    fail Trouble { reason: "{option} needs a file of its own" }
-  }
+  is_taken = in_use.any(other => io.is_same_file(destination, other))
+    or words.any(word => names(word, destination))
+  if is_taken { fail Trouble { reason: "{option} needs a file of its own" } }
+}
+
+// A word of the program's can be any text, so one that can't be followed isn't an error.
+fn names(word: Path, file: Path) -> Bool {
+  io.is_same_file(word, file) catch _ { false }
 }
 
 // Opens a file for writing, and leaves what it holds. Returns whether its name was free.
