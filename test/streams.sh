@@ -37,6 +37,13 @@ refused "needs a file of its own" --output report
 refused "needs a file of its own" --output /dev/stdout
 refused "needs a file of its own" --errors /dev/stderr
 
+# The grader can open these, but can't start a program with them.
+for option in --output --errors; do
+  for name in /dev/fd/3 /proc/self/fd/3; do
+    refused "one of the grader's descriptors" "$option" "$name" 3> third
+  done
+done
+
 # Nothing that a run is given may be written over, whatever it's for and however it's spelled.
 cp sort.json given
 chmod +x given
