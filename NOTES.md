@@ -42,7 +42,7 @@
 - After SIGINT, SIGTERM or SIGHUP, the attempts so far are reported, and the grader ends by that signal.
 - `--input`, `--output` and `--errors` have to be ordinary files, and different from each other. An
   output can't be the exercise file, a file that a word of the program's command names, or the file
-  that the grader's own output or errors go to.
+  that the grader's own output or errors go to. Nor can it be given as /dev/fd/N.
 - Those files are opened, and new ones created, before anything is run. If that fails, it's exit
   code 2 and no verdict.
 - `--limit` and `--wait` go from 1 ms to an hour, and `--attempts` from 1 to 100.

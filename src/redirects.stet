@@ -1,4 +1,5 @@
 // The files behind a program's standard streams.
+import exec
 import io
 import ./bench { Trouble }
 
@@ -55,6 +56,13 @@ fn reserve(
   is_taken = in_use.any(other => io.is_same_file(destination, other))
     or words.any(word => names(word, destination))
   if is_taken { fail Trouble { reason: "{option} needs a file of its own" } }
+
+  options = exec.Start { output: :file(destination, :truncate) }
+  if options.why_invalid("true") is not none {
+    fail Trouble {
+      reason: "{option} has to name its file, and not one of the grader's descriptors",
+    }
+  }
 }
 
 // A word of the program's can be any text, so one that can't be followed isn't an error.
