@@ -90,3 +90,12 @@ test "an output isn't written over the student's script" with scenarios {
     expect result.stderr.contains("--output needs a file of its own")
   })
 }
+
+test "a program that's never run leaves no older output behind" with scenarios {
+  with_tool(() => {
+    write_file("sort.json", exercise_file.encode(sorting()))
+    write_file("sorted", "1 2 3")
+    expect run_command("run sort.json --output sorted -- ./missing").exit_code == 5
+    expect read_file("sorted") == ""
+  })
+}
