@@ -72,3 +72,13 @@ for word in longer short; do
   judged 0 "within time" sort.json --output out --errors err -- sh -c "echo $word; echo oops >&2"
   [ "$(cat out) $(cat err)" = "$word oops" ]
 done
+
+# Once there's a verdict, the files hold nothing from before, however far the program got.
+echo "not a program" > notes
+chmod +x notes
+for program in true false ./missing ./notes ./here; do
+  echo stale | tee out > err
+  "$PROGRAM" run sort.json --output out --errors err -- "$program" > report || true
+  reported "^Verdict"
+  [ ! -s out ] && [ ! -s err ] || fail "$program: an older run's text was left"
+done
