@@ -43,8 +43,8 @@
 - `--input`, `--output` and `--errors` have to be ordinary files, and different from each other. An
   output can't be the exercise file, a file that a word of the program's command names, or the file
   that the grader's own output or errors go to. Nor can it be given as /dev/fd/N.
-- Those files are opened, and new ones created, before anything is run. If that fails, it's exit
-  code 2 and no verdict.
+- Those files are opened before anything is run, and if that fails, it's exit code 2 and no verdict.
+  Otherwise the outputs are created or emptied, even if the program then can't be started.
 - `--limit` and `--wait` go from 1 ms to an hour, and `--attempts` from 1 to 100.
 - `new` never replaces a file. It gives up if no two calibrations in a row agree, out of eight.
 - An exercise file that was made with another version of the workloads is refused.

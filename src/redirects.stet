@@ -30,6 +30,11 @@ pub fn Redirects.prepare(self, exercise: Path, words: [Path]) {
 
     in_use.push(destination)
   }
+
+  // A program that can't be started doesn't get to replace what they held.
+  for named in [@output, @errors] {
+    if named is some(destination) { io.open_to_write(destination, durable: false).resize(0) }
+  }
 }
 
 fn check_source(input: Path) {
