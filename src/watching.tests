@@ -1,0 +1,194 @@
+// Plays programs out in a simulated /proc, a millisecond at a time, and compares the times that the
+// grader measures with what they really did.
+import exec { FakeExec, FakeStreams, Script, Scripts }
+import sim
+import system { FakeDisk }
+import tasks
+import unix { FakeProcess, Process, ProcessControl }
+import ./budget { Budget }
+import ./redirects { Redirects }
+import ./run { Times }
+import ./student { Program, Student }
+
+fn bare_proc() -> FakeDisk {
+  var disk = FakeDisk.new()
+  disk.files["/proc/4242/task/4242/children"] = []
+  disk.files["/proc/4242/task/4242/schedstat"] = []
+  disk
+}
+
+with Exec, Scripts = FakeExec.new(),
+  Net = FakeStreams.new(),
+  Process, ProcessControl = FakeProcess.new(),
+  Fs, Disk, FileInfo, FileControl = bare_proc()
+
+type Activity = works | naps | queues
+type Brief = Int where 1 <= it <= 15
+
+// Something that a worker does for a while, or starts a child to do.
+data Spell { activity: Activity, ms: Brief, is_childs: Bool }
+
+// A process that goes through its spells on one CPU, and then sleeps until the program ends.
+data Worker { spells: List<Spell>, cpu: Int = 0, drops_children: Bool = false }
+
+data Task {
+  pid: Int,
+  parent: Int,
+  cpu: Int,
+  ignores_children: Bool = false,
+  activity: Activity = :naps,
+  running_us: Int = 0,
+  queued_us: Int = 0,
+  reaped_us: Int = 0,
+  reaped_faults: Int = 0,
+}
+
+const keeper_pid = 7
+const program_pid = 4_000_000  // This is what FakeExec gives its first child.
+const first_worker_pid = 2000
+
+// The grader runs the program on CPU 0, and its keeper may be anywhere.
+fn show(task: Task, children: [Int]) {
+  state = if task.activity == :naps { "S" } else { "R" }
+  var fields = List.filled(53, 0)
+  fields[4] = task.parent
+  fields[11] = task.reaped_faults
+  fields[14] = task.running_us / 10_000
+  fields[16] = task.reaped_us / 10_000
+  fields[33] = if task.ignores_children { 0x1_0000 } else { 0 }
+  fields[39] = task.cpu
+  numbers = fields[4..].map(field => "{field}").join(" ")
+  thread = "/proc/{task.pid}/task/{task.pid}"
+  put("/proc/{task.pid}/stat", "{task.pid} (sort) {state} {numbers}\n")
+  put("{thread}/status", "State:\t{state}\n")
+  put("{thread}/schedstat", "{1000 * task.running_us} {1000 * task.queued_us} 1\n")
+  put("{thread}/children", children.map(child => "{child} ").join(""))
+}
+
+fn put(file: Str, contents: Str) { Fs.files[file] = copy contents.bytes }
+
+fn Task.spend_a_millisecond(edit self) {
+  if @activity == :works { @running_us += 1000 }
+  if @activity == :queues { @queued_us += 1000 }
+}
+
+// How far a worker has got.
+data Lane { worker: Worker, task: Task, child: Task? = none, next: Int = 0, ms_left: Int = 0 }
+
+fn Lane.start_next_spell(edit self, edit started: Int) {
+  if @child.take() is some(child) {
+    _ = Fs.files.swap_remove("/proc/{child.pid}/stat")
+    @task.running_us += 1
+    if not @worker.drops_children {
+      @task.reaped_us += child.running_us
+      @task.reaped_faults += 80
+    }
+  }
+
+  @task.activity = :naps
+  spell = @worker.spells.get(@next) else return
+  @next += 1
+  @ms_left = spell.ms
+  if spell.is_childs {
+    started += 1
+    @task.running_us += 1
+    @child = Task { pid: started, parent: @task.pid, cpu: @task.cpu, activity: spell.activity }
+  } else {
+    @task.activity = spell.activity
+  }
+}
+
+fn Lane.show(self) {
+  if @child is some(child) {
+    show(@task, [child.pid])
+    show(child, [])
+  } else {
+    show(@task, [])
+  }
+}
+
+fn play(workers: [Worker]) {
+  var lanes = List<Lane>(), started = 3000
+  for index, worker in workers {
+    task = Task {
+      pid: first_worker_pid + index,
+      parent: program_pid,
+      cpu: worker.cpu,
+      ignores_children: worker.drops_children,
+    }
+
+    lanes.push(Lane { worker, task })
+  }
+
+  show(Task { pid: keeper_pid, parent: 4242, cpu: 3 }, [program_pid])
+  show(Task { pid: program_pid, parent: keeper_pid, cpu: 0 }, lanes.map(lane => lane.task.pid))
+  loop {
+    for edit lane in lanes {
+      if lane.ms_left == 0 { lane.start_next_spell(edit started) }
+      lane.show()
+    }
+
+    put("/proc/stat", "processes {started}\n")
+    if tasks.sleep(1ms) is not :woke { return }
+    for edit lane in lanes {
+      lane.ms_left = max(lane.ms_left - 1, 0)
+      lane.task.spend_a_millisecond()
+      if edit lane.child is some(child) { child.spend_a_millisecond() }
+    }
+  }
+}
+
+fn Worker.ms_spent(self, activity: Activity) -> Int {
+  @spells.sum(spell => if spell.activity == activity { spell.ms } else { 0 })
+}
+
+// The work that's in the kernel's total when the program ends.
+fn Worker.ms_kept(self) -> Int {
+  @spells.sum(spell => {
+    is_dropped = spell.is_childs and @drops_children
+    if spell.activity == :works and not is_dropped { spell.ms } else { 0 }
+  })
+}
+
+// The program sleeps for this long at its end, so that it's looked at at least once.
+const last_nap_ms = 12
+
+fn measure(workers: List<Worker>) -> Times {
+  sim.set_max_delay(0ms)
+  longest = workers.map(worker => worker.spells.sum(spell => spell.ms)).max() else 0
+  Exec.register("sort", Script {
+    steps: [:sleep(1ms * (longest + last_nap_ms))],
+    resource_usage: (1000 * workers.sum(worker => worker.ms_kept()), 0, none),
+  })
+
+  program = Program { words: ["sort"], redirects: Redirects {} }
+  budget = Budget { processor_ms: 60_000, machine_ms: 60_000, asleep_ms: 60_000 }
+  (outcome, _) = with Student = program {
+    tasks.race(() => Student.run(0, budget), () => play(workers))
+  }
+
+  :ran(run) = outcome else panic("the program can be watched")
+  run.times
+}
+
+type Pattern = List<Spell> where 1 <= it.size <= 3
+type Patterns = List<Pattern> where 1 <= it.size <= 3
+
+// Repeats a pattern until it has lasted for several looks.
+fn keep_up(pattern: Pattern) -> List<Spell> {
+  var spells = List<Spell>()
+  while spells.sum(spell => spell.ms) < 80 { spells.extend(pattern) }
+  spells
+}
+
+test "on any number of CPUs, a program's work is within its times" (patterns: Patterns) {
+  (first_cpu, drops_children) = (each(0, 1), each(true, false))
+  var workers = List<Worker>()
+  for index, pattern in patterns {
+    workers.push(Worker { spells: keep_up(pattern), cpu: first_cpu + index, drops_children })
+  }
+
+  times = measure(workers)
+  worked_ms = workers.sum(worker => worker.ms_spent(:works))
+  expect times.processor_ms <= worked_ms <= times.most_processor_ms()
+}
