@@ -29,7 +29,8 @@
   threads and children is added up, and any that it leaves behind are killed.
 - Once a program ignores SIGCHLD or drops a child, its waiting is untimed, and not sleep, wherever a
   child could have come or gone unseen. If the program has run between two looks, that's whenever
-  anything on the machine started a process.
+  anything on the machine started a process. That time counts once for each CPU that the program has
+  been seen on.
 - Slowdowns and the limit are rounded up, to the digits that the report shows.
 - A machine was busy if the run waited for it for over 20 ms, and over 10% of its processor time.
 - Time that can't be shown to be work or sleep counts as waiting for the machine. That includes the

@@ -59,8 +59,8 @@ on a busy machine. So is one that the machine didn't let finish. The program's o
 discarded, unless `--output` and `--errors` name files for them.
 
 If a program ignores SIGCHLD or sets SA_NOCLDWAIT, Linux drops its children's time when they end. It's
-charged for what was seen of them, and an `Untimed` line says how much of its wait may have been more
-work. It passes only if there's room in the limit for both. Waiting for its children avoids that.
+charged for what was seen of them, and an `Untimed` line says how much more work they may have
+done. It passes only if there's room in the limit for both. Waiting for its children avoids that.
 
 `fairlimit` doesn't check the program's answer, and **it isn't a sandbox**: the program has your
 rights, so a hostile one could tamper with the grading. It needs a kernel that has `schedstat` and
@@ -99,7 +99,7 @@ real programs, including on a crowded CPU. They need bash, perl and taskset.
 Dropped children are found by looking at the program every 10 ms, and every 1 ms once it's known to
 drop them, so the untimed figure is only good to about one look. Their time can still be missed
 altogether if no look catches the parent ignoring SIGCHLD, or catches a child that the parent then
-outlives by two looks. The figure is also too low if the program moves itself onto more CPUs.
+outlives by two looks.
 
 How closely two workloads predict a given program's speed on other hardware is neither proved nor
 tested. Try a model solution on an old computer, and leave room in the limit.

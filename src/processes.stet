@@ -19,6 +19,7 @@ pub data Stat {
   reaped_ticks: Size,  // What was used by the children that it has waited for.
   reaped_faults: Size,  // Their page faults, which show even a child that was too brief for a tick.
   ignores_children: Bool,  // It ignores SIGCHLD, so their time isn't passed up to it.
+  cpu: Int,  // Where it last ran.
 }
 
 pub data Member { pid: Int, stat: Stat, threads: List<Thread> }
@@ -46,6 +47,7 @@ fn parse_stat(contents: [u8]) -> Stat? {
     reaped_ticks: try Size.of((try field(fields, 16)) + (try field(fields, 17))),
     reaped_faults: try field(fields, 11),
     ignores_children: ((try field(fields, 33)) & sigchld_bit) != 0,
+    cpu: try field(fields, 39),
   }
 }
 

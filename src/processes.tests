@@ -14,6 +14,7 @@ test "a program can't forge its times by its name" {
     reaped_ticks: 34,
     reaped_faults: 46,
     ignores_children: false,
+    cpu: 1,
   }
 }
 

@@ -119,7 +119,7 @@ fn waits(times: Times) -> Text {
 fn doubt(times: Times) -> Text {
   claim result == report_spec.doubt(times.untimed_ms)
 
-  "{seconds(times.untimed_ms)} of that wait may be work, by children that weren't waited for"
+  "{seconds(times.untimed_ms)} more may have been used, by children that weren't waited for"
 }
 
 fn signal_name(number: Int) -> Text {

@@ -91,7 +91,7 @@ test "a report says how much work may have gone untimed" {
   expect write(sorting(), [on_teachers_computer(Run { times, ending: :exited(0) })]).ends_with("""
       Processor    0.046 s
       Waiting      3.032 s for the machine and 0.000 s asleep, not charged
-      Untimed      3.000 s of that wait may be work, by children that weren't waited for
+      Untimed      3.000 s more may have been used, by children that weren't waited for
       Ending       exited with code 0
       Finding      0.046 s <= 2.000 s, but with the untimed work it may be 3.046 s
 

@@ -80,7 +80,7 @@ pub spec fn waits(machine_ms: Int, asleep_ms: Int) -> Text {
 }
 
 pub spec fn doubt(untimed_ms: Int) -> Text {
-  "{seconds(untimed_ms)} of that wait may be work, by children that weren't waited for"
+  "{seconds(untimed_ms)} more may have been used, by children that weren't waited for"
 }
 
 pub spec fn lines_below_table(exercise: Exercise, trial: Trial) -> [Text] {

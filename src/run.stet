@@ -8,7 +8,8 @@ pub data Times {
   machine_ms: Size = 0,
   // Sleeping or blocked of its own accord, with nothing ready to run.
   asleep_ms: Size = 0,
-  // The part of `machine_ms` that may have been work, by children whose time the kernel dropped.
+  // Further work that may have been done, by children whose time the kernel dropped. It's part of
+  // `machine_ms`, unless the program has moved itself onto more CPUs.
   untimed_ms: Size = 0,
 }
 

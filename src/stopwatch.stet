@@ -12,7 +12,8 @@ import ./run { Times }
 // taken to have slept for no more than this, however long ago that look was.
 const max_credit = 100ms
 
-// The program's processes, and the machine's `processes.count_started` just after they were read.
+// The keeper and then the program's processes, and the machine's `processes.count_started` just
+// after they were read.
 pub data Look { members: List<Member> = [], started: Int = 0 }
 
 pub type Stopwatch {
@@ -26,13 +27,15 @@ pub type Stopwatch {
   calm_asleep: Duration = 0s,
   is_calm: Bool = false,
   drops_children: Bool = false,
+  // The CPU that the program was started on, and any others that it's been seen on.
+  cpus: Set<Int>,
   // The processor time of every process that's been seen, by its ID and start time, and their sum.
   ns_seen: Map<(Int, Int), Int> = Map(),
   total_ns_seen: Int = 0,
   pub readonly processor_ms: Size = 0,
 }
 
-pub fn Stopwatch.new() -> Stopwatch { Stopwatch {} }
+pub fn Stopwatch.new(cpu: Int) -> Stopwatch { Stopwatch { cpus: Set.of([cpu]) } }
 
 fn is_all_asleep(members: [Member]) -> Bool {
   not members.is_empty() and members.all(member => member.threads.all(thread => thread.is_asleep))
@@ -102,6 +105,10 @@ pub fn Stopwatch.record(edit self, take look: Look, began: Duration, ended: Dura
     or look.members.any(member => member.stat.ignores_children)
     or has_dropped_a_child(@before_last.members, @last.members, look.members)
 
+  for index, member in look.members {
+    if index > 0 { @cpus.add(member.stat.cpu) }
+  }
+
   // If the figures have changed, they may include what the program did during the look.
   @counted_until = if look.members == @last.members { began } else { ended }
   @count_work(look.members)
@@ -138,8 +145,9 @@ pub fn Stopwatch.times(self, elapsed: Duration) -> Times {
   claim result.processor_ms + result.machine_ms + result.asleep_ms
     == max(elapsed.ms(), @processor_ms)
 
-  // Only a program that drops its children is doubted.
-  claim result.untimed_ms <= if @drops_children { result.machine_ms } else { 0 }
+  // Only a program that drops its children is doubted, and on one CPU only for its waiting.
+  claim @drops_children or result.untimed_ms == 0
+  claim if @cpus.size == 1 { result.untimed_ms <= result.machine_ms }
 
   (asleep, in_doubt) = if @drops_children { (@calm_asleep, elapsed - @calm) } else { (@asleep, 0s) }
 
@@ -147,6 +155,9 @@ pub fn Stopwatch.times(self, elapsed: Duration) -> Times {
   waiting_ms = max(elapsed.ms() - @processor_ms, 0)
   asleep_ms = min(asleep.ms(), waiting_ms)
   machine_ms = waiting_ms - asleep_ms
-  untimed_ms = in_doubt.ms().clamp(0, machine_ms)
+
+  // Its children may have been working on each of those CPUs, whenever it wasn't asleep.
+  spare_ms = max(@cpus.size * (elapsed.ms() - asleep_ms) - @processor_ms, 0)
+  untimed_ms = (@cpus.size * in_doubt.ms()).clamp(0, spare_ms)
   Times { processor_ms: @processor_ms, machine_ms, asleep_ms, untimed_ms }
 }

@@ -10,6 +10,7 @@ fn awake(pid: Int, own_ticks: Size, reaped_ticks: Size = 0, start_time: Int = 1)
       reaped_ticks,
       reaped_faults: 0,
       ignores_children: false,
+      cpu: 0,
     },
     threads: [Thread { id: pid, is_asleep: false, running_ns: 0, busy_ns: 0 }],
   }
@@ -28,34 +29,34 @@ fn Stopwatch.see(edit self, elapsed: Duration, members: List<Member>) {
 }
 
 test "time that a ready program doesn't get is the machine's, though its parent sleeps" {
-  var watch = Stopwatch()
+  var watch = Stopwatch(cpu: 0)
   watch.see(1s, [asleep(1), awake(2, 30)])
   expect watch.times(1s) == Times { processor_ms: 300, machine_ms: 700 }
 }
 
 test "a long sleep counts in full, even if the looks are far apart" {
-  var watch = Stopwatch()
+  var watch = Stopwatch(cpu: 0)
   watch.see(0s, [asleep(1)])
   watch.see(5s, [asleep(1)])
   expect watch.times(5s) == Times { asleep_ms: 5000 }
 }
 
 test "a stall of the grader isn't taken for sleep" {
-  var watch = Stopwatch()
+  var watch = Stopwatch(cpu: 0)
   watch.see(0s, [asleep(1)])
   watch.see(5s, [asleep(1, busy_ms: 1)])
   expect watch.times(5s) == Times { asleep_ms: 100, machine_ms: 4900 }
 }
 
 test "processes that take turns aren't asleep" {
-  var watch = Stopwatch()
+  var watch = Stopwatch(cpu: 0)
   watch.see(0s, [asleep(1), asleep(2)])
   watch.see(10ms, [asleep(1, busy_ms: 5), asleep(2, busy_ms: 5)])
   expect watch.times(10ms) == Times { machine_ms: 10 }
 }
 
 test "a parent isn't asleep while a child that has since ended may have been queuing" {
-  var watch = Stopwatch(), parent = asleep(1)
+  var watch = Stopwatch(cpu: 0), parent = asleep(1)
   watch.see(0s, [parent, awake(2, 0)])
   watch.see(10ms, [parent])
   parent.stat.reaped_faults = 80  // This child was never seen.
@@ -67,7 +68,7 @@ test "a parent isn't asleep while a child that has since ended may have been que
 type Event = naps(u8) | queues(u8) | look_advances
 
 test "however the looks fall, queuing is never taken for sleep" (events: List<Event>) {
-  var watch = Stopwatch(), slept_ms = 0, queued_ms = 0
+  var watch = Stopwatch(cpu: 0), slept_ms = 0, queued_ms = 0
   var moments = 0, began = 0s, seen = asleep(1)
   for event in events {
     now = Duration.from_ms(slept_ms + queued_ms)
@@ -89,19 +90,19 @@ test "however the looks fall, queuing is never taken for sleep" (events: List<Ev
 }
 
 test "a program that's only ever seen asleep isn't blamed for its queuing" {
-  var watch = Stopwatch()
+  var watch = Stopwatch(cpu: 0)
   for look in 0..=100 { watch.see(10ms * look, [asleep(1, busy_ms: 8 * look)]) }
   expect watch.times(1s) == Times { asleep_ms: 200, machine_ms: 800 }
 }
 
 test "a program that can't be seen isn't asleep" {
-  var watch = Stopwatch()
+  var watch = Stopwatch(cpu: 0)
   watch.see(1s, [])
   expect watch.times(1s) == Times { machine_ms: 1000 }
 }
 
 test "a child counts once, before and after its parent has waited for it" {
-  var watch = Stopwatch()
+  var watch = Stopwatch(cpu: 0)
   watch.see(1s, [asleep(1), awake(2, 30)])
   watch.see(2s, [asleep(1)])
   expect watch.times(2s).processor_ms == 300
@@ -110,7 +111,7 @@ test "a child counts once, before and after its parent has waited for it" {
 }
 
 test "children that nobody waits for still count, even if they share an ID" {
-  var watch = Stopwatch()
+  var watch = Stopwatch(cpu: 0)
   watch.see(1s, [asleep(1), awake(2, 30)])
   watch.see(2s, [asleep(1), awake(2, 20, start_time: 150)])
   watch.used_at_least(3)
@@ -126,7 +127,7 @@ fn brief(pid: Int, running_us: Size) -> Member {
 }
 
 test "children that are too brief for a tick add up, though nobody waits for them" {
-  var watch = Stopwatch(), members: List<Member> = [asleep(1)]
+  var watch = Stopwatch(cpu: 0), members: List<Member> = [asleep(1)]
   they_linger = each(true, false)
   for child in 1..=100 {
     if not they_linger { members.truncate(1) }
@@ -139,7 +140,7 @@ test "children that are too brief for a tick add up, though nobody waits for the
 }
 
 test "a process's ticks and its threads' times are the same work" {
-  var watch = Stopwatch()
+  var watch = Stopwatch(cpu: 0)
   watch.see(1s, [Member { ..brief(1, 34_000), stat: awake(1, 3).stat }])
   expect watch.times(1s).processor_ms == 34
 }
@@ -149,7 +150,7 @@ fn ignoring_children(member: Member) -> Member {
 }
 
 test "time in which unseen children may have been dropped is in doubt, and isn't sleep" {
-  var watch = Stopwatch()
+  var watch = Stopwatch(cpu: 0)
   for look in 0..=100 {
     watch.see(10ms * look, [ignoring_children(asleep(1, busy_ms: look))])
   }
@@ -159,7 +160,7 @@ test "time in which unseen children may have been dropped is in doubt, and isn't
 }
 
 test "ignoring SIGCHLD costs nothing while the machine starts no process" {
-  var watch = Stopwatch()
+  var watch = Stopwatch(cpu: 0)
   for look in 0..=100 {
     members: List<Member> = [ignoring_children(asleep(1, busy_ms: 8 * look))]
     watch.record(Look { members, started: 77 }, 10ms * look, 10ms * look)
@@ -170,7 +171,7 @@ test "ignoring SIGCHLD costs nothing while the machine starts no process" {
 }
 
 test "a program that ignores SIGCHLD can still be seen to sleep" {
-  var watch = Stopwatch()
+  var watch = Stopwatch(cpu: 0)
   watch.see(0s, [ignoring_children(asleep(1))])
   watch.see(5s, [ignoring_children(asleep(1))])
   expect watch.times(5s) == Times { asleep_ms: 5000 }
@@ -178,7 +179,7 @@ test "a program that ignores SIGCHLD can still be seen to sleep" {
 
 // A running thread's figures only move at the kernel's tick, and it can start a child in between.
 test "a program that's awake is in doubt, though its figures haven't changed" {
-  var watch = Stopwatch()
+  var watch = Stopwatch(cpu: 0)
   for look in 0..=3 { watch.see(1ms * look, [ignoring_children(awake(1, 0))]) }
   expect watch.times(3ms) == Times { machine_ms: 3, untimed_ms: 3 }
 }
@@ -189,7 +190,7 @@ fn process(pid: Int, parent: Int, reaped_faults: Size = 0) -> Member {
 }
 
 fn is_doubted(looks: [List<Member>]) -> Bool {
-  var watch = Stopwatch()
+  var watch = Stopwatch(cpu: 0)
   for index, members in looks { watch.see(10ms * index, members) }
   watch.times(1s).untimed_ms > 0
 }
@@ -210,7 +211,7 @@ test "a child that vanishes was dropped, unless somebody waited for it" {
 type Step = works(u8) | child_works(u8) | child_ends | naps(u8) | stranger_starts | is_looked_at
 
 test "however the looks fall, dropped children's work is within the times" (steps: List<Step>) {
-  var watch = Stopwatch(), started = 100, child: Int? = none
+  var watch = Stopwatch(cpu: 0), started = 100, child: Int? = none
   var parent_ms = 0, child_ms = 0, worked_ms = 0, slept_ms = 0
   for step in [Step.is_looked_at] + steps {
     match step {

@@ -112,7 +112,7 @@ fn Program.measure(self, cpu: Int, budget: Budget) -> Run {
   processes.check_support()
   child = @start(cpu)
   started = Clock.monotonic()
-  var stopwatch = Stopwatch()
+  var stopwatch = Stopwatch(cpu)
   overrun = watch(child, budget, started, edit stopwatch)
   if overrun is not none {
     // This can fail because the program has just ended, so it's the wait that decides.

@@ -192,3 +192,15 @@ test "on any number of CPUs, a program's work is within its times" (patterns: Pa
   worked_ms = workers.sum(worker => worker.ms_spent(:works))
   expect times.processor_ms <= worked_ms <= times.most_processor_ms()
 }
+
+test "a program that never waits is still doubted for the children that it drops on another CPU" {
+  times = measure([
+    Worker { spells: keep_up([Spell { activity: :works, ms: 1, is_childs: false }]) },
+    Worker {
+      spells: keep_up([Spell { activity: :works, ms: 1, is_childs: true }]),
+      cpu: 1,
+      drops_children: true,
+    },
+  ])
+  expect times.most_processor_ms() >= 160
+}
