@@ -107,8 +107,16 @@ fn Lane.show(self) {
   }
 }
 
+fn Lane.activity(self) -> Activity { @child?.activity else @task.activity }
+
+fn show_machine(started: Int, idle_ms: [Int]) {
+  var stat = ""
+  for cpu, ms in idle_ms { stat.add("cpu{cpu} 0 0 0 {ms / 10} 0 0 0 0 0 0\n") }
+  put("/proc/stat", "{stat}processes {started}\n")
+}
+
 fn play(workers: [Worker]) {
-  var lanes = List<Lane>(), started = 3000
+  var lanes = List<Lane>(), started = 3000, idle_ms = [5000, 6003, 7006, 8009]
   for index, worker in workers {
     task = Task {
       pid: first_worker_pid + index,
@@ -128,8 +136,12 @@ fn play(workers: [Worker]) {
       lane.show()
     }
 
-    put("/proc/stat", "processes {started}\n")
+    show_machine(started, idle_ms)
     if tasks.sleep(1ms) is not :woke { return }
+    for cpu, edit ms in idle_ms {
+      if lanes.all(lane => lane.task.cpu != cpu or lane.activity() == :naps) { ms += 1 }
+    }
+
     for edit lane in lanes {
       lane.ms_left = max(lane.ms_left - 1, 0)
       lane.task.spend_a_millisecond()
@@ -175,9 +187,9 @@ type Pattern = List<Spell> where 1 <= it.size <= 3
 type Patterns = List<Pattern> where 1 <= it.size <= 3
 
 // Repeats a pattern until it has lasted for several looks.
-fn keep_up(pattern: Pattern) -> List<Spell> {
+fn keep_up(pattern: Pattern, ms: Int = 80) -> List<Spell> {
   var spells = List<Spell>()
-  while spells.sum(spell => spell.ms) < 80 { spells.extend(pattern) }
+  while spells.sum(spell => spell.ms) < ms { spells.extend(pattern) }
   spells
 }
 
@@ -203,4 +215,12 @@ test "a program that never waits is still doubted for the children that it drops
     },
   ])
   expect times.most_processor_ms() >= 160
+}
+
+// This is `while :; do sleep 0.008; done`.
+test "a program that naps in one brief child after another is asleep, if its CPU is idle" {
+  starts = Spell { activity: :works, ms: 1, is_childs: false }
+  naps = Spell { activity: :naps, ms: 8, is_childs: true }
+  times = measure([Worker { spells: keep_up([starts, naps], 900) }])
+  expect 600 <= times.asleep_ms <= 800
 }
