@@ -224,3 +224,15 @@ test "a program that naps in one brief child after another is asleep, if its CPU
   times = measure([Worker { spells: keep_up([starts, naps], 900) }])
   expect 600 <= times.asleep_ms <= 800
 }
+
+test "however a program divides its sleep, all but the ends of it are counted" (pattern: Pattern) {
+  naps = keep_up(pattern, 200).map(spell => Spell { ..spell, activity: :naps })
+  worker = Worker { spells: naps }
+  expect measure([worker]).asleep_ms >= worker.ms_spent(:naps) - 30
+}
+
+// A program that has moved leaves its own CPU idle, whatever it's doing.
+test "nothing but sleep is counted as sleep" (pattern: Pattern) {
+  worker = Worker { spells: keep_up(pattern, 200), cpu: each(0, 1) }
+  expect measure([worker]).asleep_ms <= worker.ms_spent(:naps) + last_nap_ms
+}
