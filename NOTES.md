@@ -34,7 +34,8 @@
 - Slowdowns and the limit are rounded up, to the digits that the report shows.
 - A machine was busy if the run waited for it for over 20 ms, and over 10% of its processor time.
 - Time that can't be shown to be work or sleep counts as waiting for the machine. That includes the
-  disk, part of very short naps, and the moments when a thread or a child starts or ends.
+  disk, part of very short naps, and the moments when a thread or a child starts or ends, unless the
+  program is seen asleep on both sides of them and its CPU is idle.
 - A program that spins or polls while it waits is using the processor, so it can be too slow.
 - A program is stopped 25% past the longest limit that its first calibration could lead to, after
   waiting for the machine for ten times that plus 2 s, or 0.1 s past its allowance for sleep.

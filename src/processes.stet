@@ -3,7 +3,8 @@ import io
 import unix { Process, SignalKind }
 
 // Linux gives processor times in hundredths of a second, whatever its own clock's rate.
-const ns_per_tick = 10_000_000
+pub const tick = 10ms
+const ns_per_tick = 1000 * tick.micros()
 
 const sigchld_bit = 1 << (SignalKind.chld.number - 1)
 
@@ -134,10 +135,27 @@ pub fn tree(root: Int) -> List<Member> {
   members
 }
 
-// How many processes and threads have been started on the whole machine since it booted.
-pub fn count_started() -> Int {
-  status_value(io.read("/proc/stat"), "processes ")?.to_int()
-    else fail Garbled { file: "/proc/stat" }
+// What the machine has counted since it booted.
+pub data Counters {
+  // The processes and threads that have been started, by anyone.
+  started: Int,
+  // How long one CPU has had nothing to run, and no disk to wait for. A container may not list it.
+  idle: Duration?,
+}
+
+pub fn counters(cpu: Int) -> Counters {
+  contents = io.read("/proc/stat")
+  Counters {
+    started: status_value(contents, "processes ")?.to_int()
+      else fail Garbled { file: "/proc/stat" },
+    idle: idle_time(contents, cpu),
+  }
+}
+
+// A CPU's line is like "cpu2 USER NICE SYSTEM IDLE IOWAIT …".
+fn idle_time(contents: [u8], cpu: Int) -> Duration? {
+  [_, _, _, idle, ..] = (try status_value(contents, "cpu{cpu} ")).words().list() else return none
+  tick * (try idle.to_int())
 }
 
 // Fails on a kernel that was built without these files, where every thread would seem to have

@@ -74,9 +74,17 @@ test "a tree has every thread's descendants, once each"
 test "the machine's count of processes is read, and never guessed"
     with Fs, Disk, FileInfo, FileControl = FakeDisk.new() {
   Fs.files["/proc/stat"] = copy "ctxt 99\nprocesses 5120\nprocs_running 2\n".bytes
-  expect count_started() == 5120
+  expect counters(0).started == 5120
   Fs.files["/proc/stat"] = copy "ctxt 99\n".bytes
-  expect count_started() fails Garbled { .. }
+  expect counters(0) fails Garbled { .. }
+}
+
+test "a CPU's idle time is its own, and leaves out waiting for a disk"
+    with Fs, Disk, FileInfo, FileControl = FakeDisk.new() {
+  stat = "cpu  9 0 9 999 9 0\ncpu12 1 0 1 500 2 0\ncpu1 1 0 1 813 7 0\nprocesses 5120\n"
+  Fs.files["/proc/stat"] = copy stat.bytes
+  expect counters(1).idle == 8130ms
+  expect counters(2).idle is none
 }
 
 // Adds a process that has one thread.

@@ -12,15 +12,22 @@ import ./run { Times }
 // taken to have slept for no more than this, however long ago that look was.
 const max_credit = 100ms
 
-// The keeper and then the program's processes, and the machine's `processes.count_started` just
-// after they were read.
-pub data Look { members: List<Member> = [], started: Int = 0 }
+// If a CPU was idle for longer than this between two looks, the grader was held up, and the program
+// may have been too.
+const max_idle = 20ms
+
+// The keeper and then the program's processes, and the machine's `processes.counters` just after
+// they were read.
+pub data Look { members: List<Member> = [], started: Int = 0, idle: Duration? = none }
 
 pub type Stopwatch {
   last: Look = Look {},
   before_last: Look = Look {},
   counted_until: Duration = 0s,
   asleep: Duration = 0s,
+  // A second measure of its sleep, from `idle_between`. It starts at minus a tick, which is the
+  // most that the kernel's rounding can add to all of its CPU's idle time.
+  idle: Duration = 0s - processes.tick,
   // The time between looks in which none of its processes can have come or gone, and the sleep in
   // that time.
   calm: Duration = 0s,
@@ -59,6 +66,15 @@ fn sleep_between(earlier: [Member], later: [Member], interval: Duration) -> Dura
 
   busy = 1us * (busy_ns(later) - busy_ns(earlier)).ceil_div(1000)
   (interval - busy).clamp(0s, max_credit)
+}
+
+// This still shows sleep when threads or children come and go, since none can have been queuing for
+// a CPU that was idle. But a disk or a quota can also leave it idle, so the program has to be seen
+// asleep on both sides.
+fn idle_between(earlier: Look, later: Look) -> Duration {
+  if not is_all_asleep(earlier.members) or not is_all_asleep(later.members) { return 0s }
+  (some(from), some(to)) = (earlier.idle, later.idle) else return 0s
+  if to - from <= max_idle { to - from } else { 0s }
 }
 
 // Whether a child has ended, and neither its parent nor the keeper has waited for it. That's the
@@ -109,6 +125,8 @@ pub fn Stopwatch.record(edit self, take look: Look, began: Duration, ended: Dura
     if index > 0 { @cpus.add(member.stat.cpu) }
   }
 
+  if @cpus.size == 1 { @idle += idle_between(@last, look) }
+
   // If the figures have changed, they may include what the program did during the look.
   @counted_until = if look.members == @last.members { began } else { ended }
   @count_work(look.members)
@@ -141,7 +159,7 @@ pub fn Stopwatch.times(self, elapsed: Duration) -> Times {
 
   // Waiting is never added to processor time, and no time is lost or counted twice.
   claim result.processor_ms == @processor_ms
-  claim result.asleep_ms <= @asleep.ms()
+  claim result.asleep_ms <= max(@asleep, @idle).ms()
   claim result.processor_ms + result.machine_ms + result.asleep_ms
     == max(elapsed.ms(), @processor_ms)
 
@@ -149,7 +167,9 @@ pub fn Stopwatch.times(self, elapsed: Duration) -> Times {
   claim @drops_children or result.untimed_ms == 0
   claim if @cpus.size == 1 { result.untimed_ms <= result.machine_ms }
 
-  (asleep, in_doubt) = if @drops_children { (@calm_asleep, elapsed - @calm) } else { (@asleep, 0s) }
+  // Both measures of sleep can only be too low.
+  asleep = if @drops_children { @calm_asleep } else { max(@asleep, @idle) }
+  in_doubt = if @drops_children { elapsed - @calm } else { 0s }
 
   // A program that has moved itself onto several CPUs can use more time than has elapsed.
   waiting_ms = max(elapsed.ms() - @processor_ms, 0)

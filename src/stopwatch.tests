@@ -64,6 +64,26 @@ test "a parent isn't asleep while a child that has since ended may have been que
   expect watch.times(20ms) == Times { machine_ms: 20 }
 }
 
+// Each look finds a new child, and the CPU has been idle all along.
+fn sleep_among_children(interval: Duration, is_child_asleep: fn(Int) -> Bool) -> Int {
+  var watch = Stopwatch(cpu: 0), parent = asleep(1)
+  for look in 0..=100 {
+    (now, pid) = (interval * look, 2 + look)
+    parent.stat.reaped_faults += 80
+    child = if is_child_asleep(look) { asleep(pid) } else { awake(pid, 0) }
+    watch.record(Look { members: [parent, child], idle: now }, now, now)
+  }
+
+  watch.times(interval * 100).asleep_ms
+}
+
+test "an idle CPU shows sleep, unless a disk or a quota may be what keeps it idle" {
+  expect sleep_among_children(10ms, _ => true) == 990
+  expect sleep_among_children(10ms, _ => false) == 0
+  expect sleep_among_children(10ms, look => look % 2 == 0) == 0
+  expect sleep_among_children(21ms, _ => true) == 0  // The grader was held up too.
+}
+
 // A look has three moments, and the program carries on between them.
 type Event = naps(u8) | queues(u8) | look_advances
 

@@ -78,6 +78,7 @@ fn time_to_next_look(stopwatch: Stopwatch) -> Duration {
 // Returns none if the program ends by itself.
 fn watch(
   child: exec.Child,
+  cpu: Int,
   budget: Budget,
   started: MonotonicTime,
   edit stopwatch: Stopwatch,
@@ -90,7 +91,8 @@ fn watch(
     elapsed = Clock.monotonic() - started
     if keeper is some(root) {
       members = processes.tree(root)
-      look = Look { members, started: processes.count_started() }
+      counters = processes.counters(cpu)
+      look = Look { members, started: counters.started, idle: counters.idle }
       stopwatch.record(look, elapsed, Clock.monotonic() - started)
     }
 
@@ -113,7 +115,7 @@ fn Program.measure(self, cpu: Int, budget: Budget) -> Run {
   child = @start(cpu)
   started = Clock.monotonic()
   var stopwatch = Stopwatch(cpu)
-  overrun = watch(child, budget, started, edit stopwatch)
+  overrun = watch(child, cpu, budget, started, edit stopwatch)
   if overrun is not none {
     // This can fail because the program has just ended, so it's the wait that decides.
     _ = Exec.signal(child, :kill, group: false)

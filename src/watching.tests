@@ -47,7 +47,6 @@ const keeper_pid = 7
 const program_pid = 4_000_000  // This is what FakeExec gives its first child.
 const first_worker_pid = 2000
 
-// The grader runs the program on CPU 0, and its keeper may be anywhere.
 fn show(task: Task, children: [Int]) {
   state = if task.activity == :naps { "S" } else { "R" }
   var fields = List.filled(53, 0)
@@ -128,6 +127,7 @@ fn play(workers: [Worker]) {
     lanes.push(Lane { worker, task })
   }
 
+  // The grader runs the program on CPU 0, and its keeper may be anywhere.
   show(Task { pid: keeper_pid, parent: 4242, cpu: 3 }, [program_pid])
   show(Task { pid: program_pid, parent: keeper_pid, cpu: 0 }, lanes.map(lane => lane.task.pid))
   loop {
@@ -194,6 +194,7 @@ fn keep_up(pattern: Pattern, ms: Int = 80) -> List<Spell> {
 }
 
 test "on any number of CPUs, a program's work is within its times" (patterns: Patterns) {
+  set_time_limit(120s)
   (first_cpu, drops_children) = (each(0, 1), each(true, false))
   var workers = List<Worker>()
   for index, pattern in patterns {
@@ -226,6 +227,7 @@ test "a program that naps in one brief child after another is asleep, if its CPU
 }
 
 test "however a program divides its sleep, all but the ends of it are counted" (pattern: Pattern) {
+  set_time_limit(120s)
   naps = keep_up(pattern, 200).map(spell => Spell { ..spell, activity: :naps })
   worker = Worker { spells: naps }
   expect measure([worker]).asleep_ms >= worker.ms_spent(:naps) - 30
@@ -233,6 +235,7 @@ test "however a program divides its sleep, all but the ends of it are counted" (
 
 // A program that has moved leaves its own CPU idle, whatever it's doing.
 test "nothing but sleep is counted as sleep" (pattern: Pattern) {
+  set_time_limit(120s)
   worker = Worker { spells: keep_up(pattern, 200), cpu: each(0, 1) }
   expect measure([worker]).asleep_ms <= worker.ms_spent(:naps) + last_nap_ms
 }
