@@ -18,6 +18,9 @@ pub fn Attempt.verdict(self, exercise: Exercise) -> Verdict {
 }
 
 pub fn Attempt.is_worth_repeating(self, exercise: Exercise) -> Bool {
+  claim if result { promises.is_doubtful(exercise, self) }
+  claim if promises.was_spoiled(exercise, self) { result }
+
   self is :measured(_, trial) and verdict.judge(exercise, trial).is_worth_repeating
 }
 
@@ -68,6 +71,11 @@ pub fn grade(exercise: Exercise) -> Attempts {
   claim every earlier in result[..result.size - 1] { earlier.is_worth_repeating(exercise) }
   claim result.size == exercise.max_attempts
     or not result[result.size - 1].is_worth_repeating(exercise)
+
+  // The same, by what was measured, and not by the code that decides on a repeat.
+  claim every earlier in result[..result.size - 1] { promises.is_doubtful(exercise, earlier) }
+  claim result.size == exercise.max_attempts
+    or not promises.was_spoiled(exercise, result[result.size - 1])
 
   claim every index in 0..result.size - 1 {
     promises.bears_out(exercise, result[index], :unable_to_judge)

@@ -56,6 +56,33 @@ pub spec fn is_fair(exercise: Exercise, attempts: [Attempt], decided: Verdict) -
     }
 }
 
+spec fn was_busy(trial: Trial) -> Bool {
+  times = trial.run.times
+  times.machine_ms > 20 and 10 * times.machine_ms > times.processor_ms
+}
+
+// Something that was measured casts doubt on the attempt, so repeating it isn't just another go.
+pub spec fn is_doubtful(exercise: Exercise, attempt: Attempt) -> Bool {
+  :measured(_, trial) = attempt else return false
+  if trial.run.times.processor_ms > trial.limit_ms(exercise) {
+    was_busy(trial) or not are_within(trial.before, trial.after, exercise.tolerance_percent)
+  } else {
+    trial.run.ending is :stopped(_)
+      or (trial.run.ending == :exited(0) and trial.run.times.untimed_ms > 0)
+  }
+}
+
+// Other work may be all that kept the program from passing.
+pub spec fn was_spoiled(exercise: Exercise, attempt: Attempt) -> Bool {
+  :measured(_, trial) = attempt else return false
+  used = trial.run.times.processor_ms
+  if used <= trial.limit_ms(exercise) { return trial.run.ending == :stopped(:machine) }
+
+  is_steady = are_within(trial.before, trial.after, exercise.tolerance_percent)
+  is_near = 4 * used <= 5 * trial.limit_ms(exercise)
+  not overslept(exercise, trial) and (not is_steady or (is_near and was_busy(trial)))
+}
+
 pub proof fn verdict_is_borne_out(exercise: Exercise, attempt: Attempt) {
   claim bears_out(exercise, attempt, attempt.verdict(exercise))
 
