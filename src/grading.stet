@@ -56,6 +56,8 @@ fn measure(exercise: Exercise) -> Attempt {
 
 fn attempt(exercise: Exercise) -> Attempt {
   claim Student.run.calls.size <= 1
+  claim measure(exercise) returned (result)
+    or (result is :abandoned(_) and measure(exercise) failed _)
 
   measure(exercise) catch trouble { :abandoned(trouble) }
 }
@@ -66,6 +68,8 @@ pub fn grade(exercise: Exercise) -> Attempts {
   // The program runs no more often than the exercise allows, and every attempt is returned.
   claim Student.run.calls.size <= result.size <= exercise.max_attempts
   claim attempt.calls.size == result.size
+  claim before attempt(attempted) { attempted == exercise }
+  claim every index in 0..result.size { attempt.calls[index].result == result[index] }
 
   // A verdict is never thrown away for another try, and a disturbed run is repeated if it may be.
   claim every earlier in result[..result.size - 1] { earlier.is_worth_repeating(exercise) }
