@@ -2,8 +2,10 @@
 # Makes an exercise with the built program, which has to time the real workloads.
 set -eu
 
-"$PROGRAM" new sort.json --limit 1.5s --memory 30 --tolerance 100
-grep -q '"limit_ms": 1500' sort.json
+"$PROGRAM" new sort.json --limit 1.5s --memory 30 --tolerance 100 --attempts 7 --wait 2s
+for term in limit_ms:1500 memory_percent:30 tolerance_percent:100 max_attempts:7 wait_ms:2000; do
+  tr -d '" ' < sort.json | grep -qx "$term," || { echo "the file doesn't have $term"; exit 1; }
+done
 
 # A workload that the compiler had optimized away would take next to no time.
 for workload in calculation memory; do
