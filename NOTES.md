@@ -1,6 +1,12 @@
 # Notes
 
 ## Open questions about the spec
+- **Does it have to withstand a student who sets out to hide work?** Here it doesn't, and rule 6 can
+  be broken on purpose. A program whose brief children each set SA_NOCLDWAIT and drop a child of
+  their own did 2.2 s of work, was charged 0.3 s, and passed a limit of 1 s with nothing untimed.
+  From /proc, that looks like an honest program on a busy machine. Doubting every program that has
+  children would leave shell scripts unjudged on busy machines. Counting exactly would take a control
+  group or tracing, which schools would have to allow.
 - **Is a program that crashes quickly "within time"?** The spec has four verdicts, and none is
   "crashed". Here it's *unable to judge*, so that nobody passes by failing early. Any exit code but
   0 counts as a failure.
@@ -11,9 +17,15 @@
 - **Can a run pass when its calibrations disagree?** Here it can. The slower calibration then counts
   only up to the tolerance above the faster, so that disturbing one buys little.
 - **What if the kernel drops the time of a program's children?** It does if their parent ignores
-  SIGCHLD or sets SA_NOCLDWAIT, and counting it exactly would take a control group or tracing. Here
-  the program is charged for what was seen, and the report shows what else may have been work as
-  *untimed*. If that could put it over the limit, the run is repeated, and then *unable to judge*.
+  SIGCHLD or sets SA_NOCLDWAIT. Where that's noticed, the program is charged for what was seen, and
+  the report shows what else may have been work as *untimed*. If that could put it over the limit,
+  the run is repeated, and then *unable to judge*, which can befall an honest one on a busy machine.
+- **May a program move itself to other CPUs?** Here it may, and is still held to the limit of the one
+  that was calibrated, though cores can differ in speed. It could be *unable to judge* instead.
+- **Should a repeat start from a clean folder?** Here it sees any files that the earlier attempt
+  left, so it could pass on saved work, or fail because a file exists.
+- **Should output and memory be limited?** Here they aren't. With `--output`, a program that prints in
+  an endless loop can write over 1 GB a second until it's stopped.
 
 ## Rules that must always hold
 1. I'm never marked too slow when the two calibrations around my run disagree beyond tolerance.
@@ -25,8 +37,8 @@
    that may have gone untimed.
 
 ## Other rules
-- An attempt's calibrations and program run on one CPU, the quietest. The time of all the program's
-  threads and children is added up, and any that it leaves behind are killed.
+- An attempt's calibrations run on one CPU, the quietest, and its program is started there. The time
+  of all the program's threads and children is added up, and any that it leaves behind are killed.
 - Once a program ignores SIGCHLD or drops a child, its waiting is untimed, and not sleep, wherever a
   child could have come or gone unseen. If the program has run between two looks, that's whenever
   anything on the machine started a process. That time counts once for each CPU that the program has
@@ -36,6 +48,8 @@
 - Time that can't be shown to be work or sleep counts as waiting for the machine. That includes the
   disk, part of very short naps, and the moments when a thread or a child starts or ends, unless the
   program is seen asleep on both sides of them and its CPU is idle.
+- Suspending the grader doesn't suspend the program. If it ends meanwhile, its sleep in that time
+  counts as waiting for the machine.
 - A program that spins or polls while it waits is using the processor, so it can be too slow.
 - A program is stopped 25% past the longest limit that its first calibration could lead to, after
   waiting for the machine for ten times that plus 2 s, or 0.1 s past its allowance for sleep.

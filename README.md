@@ -59,8 +59,9 @@ on a busy machine. So is one that the machine didn't let finish. The program's o
 discarded, unless `--output` and `--errors` name files for them.
 
 If a program ignores SIGCHLD or sets SA_NOCLDWAIT, Linux drops its children's time when they end. It's
-charged for what was seen of them, and an `Untimed` line says how much more work they may have
-done. It passes only if there's room in the limit for both. Waiting for its children avoids that.
+charged for what was seen of them. If the dropping is noticed, an `Untimed` line says how much more
+they may have used, and it passes only if there's room in the limit for both. Waiting for its
+children avoids that.
 
 `fairlimit` doesn't check the program's answer, and **it isn't a sandbox**: the program has your
 rights, so a hostile one could tamper with the grading. It needs a kernel that has `schedstat` and
@@ -82,8 +83,13 @@ These are proved, whatever times are measured:
   the two gains no more than the tolerance allows.
 - A computer that's N times as slow at both workloads, for a whole number N, gets N times the limit.
   Rounding in the scaling never shortens a limit.
-- A program is run no more often than the exercise allows, and is repeated only after a run that was
-  disturbed or had too much untimed work. Each run that's judged is between two calibrations on one CPU.
+- A program is run no more often than the exercise allows, and the attempts that are reported are the
+  ones that were made. Each run that's judged is between two calibrations of the CPU chosen for it.
+- A run is repeated only if it was over its limit on a busy machine or with calibrations that
+  disagree, was stopped inside its limit, or finished with untimed work.
+- While attempts remain, a run that isn't stuck is always repeated if it was over its limit with
+  calibrations that disagree, or by 25% or less on a busy machine, or if the machine didn't let it
+  finish and it was still inside its limit.
 - A longer measured wait for the machine never makes a run too slow or stuck.
 - A program is only killed for its processor time when that's past any chance of passing.
 
@@ -93,13 +99,18 @@ machine, and starting and stopping programs. So are lining up the table, joining
 other exit codes, the checks on `--input`, `--output` and `--errors`, and the exercise file. The
 ranges of the options and of the file's values are checked when they're read.
 
-src/read_back.tests works generated reports out again from their text alone. The scripts in test/ try
-real programs, including on a crowded CPU. They need bash, perl and taskset.
+src/read_back.tests works generated reports out again from their text alone. src/watching.tests
+measures generated programs in a simulated /proc. The scripts in test/ try real programs, including
+on a crowded CPU. They need bash, perl and taskset.
 
 Dropped children are found by looking at the program every 10 ms, and every 1 ms once it's known to
-drop them, so the untimed figure is only good to about one look. Their time can still be missed
-altogether if no look catches the parent ignoring SIGCHLD, or catches a child that the parent then
-outlives by two looks.
+drop them, so the untimed figure is only good to about one look, and only for the CPUs that a look
+saw it on. **A program can hide their work altogether, and pass when it shouldn't.** It's noticed
+only if a look catches the parent ignoring SIGCHLD, or catches a child that the parent then outlives
+by two looks, while no other child of its own and no orphan is collected.
+
+On a crowded CPU, sleep in very brief children counts as waiting for the machine, so such a program
+may pass, or be too slow or unable to judge, when it's really stuck.
 
 How closely two workloads predict a given program's speed on other hardware is neither proved nor
 tested. Try a model solution on an old computer, and leave room in the limit.
