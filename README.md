@@ -55,8 +55,9 @@ That prints a report, with a paragraph for each attempt:
 Exit code 2 means that an option or a file couldn't be used, or the report couldn't be written.
 
 A run that's over the limit is repeated if its calibrations disagree, or if it's over by 25% or less
-on a busy machine. So is one that the machine didn't let finish. The program's output and errors are
-discarded, unless `--output` and `--errors` name files for them.
+on a busy machine. So is one that the machine didn't let finish. A repeat sees the files that the
+earlier attempt left, since the grader never clears a teacher's folder. The program's output and
+errors are discarded, unless `--output` and `--errors` name files for them.
 
 If a program ignores SIGCHLD or sets SA_NOCLDWAIT, Linux drops its children's time when they end. It's
 charged for what was seen of them. If the dropping is noticed, an `Untimed` line says how much more
