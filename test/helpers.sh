@@ -12,12 +12,13 @@ fail() {
   exit 1
 }
 
-# judged CODE VERDICT ARGUMENT... leaves the report in ./report.
+# judged CODE VERDICT ARGUMENT... leaves the report in ./report. That has to be all that's printed.
 judged() {
   expected="$1 Verdict: $2"
   shift 2
   code=0
-  "$PROGRAM" run "$@" > report || code=$?
+  "$PROGRAM" run "$@" > report 2> complaints || code=$?
+  [ ! -s complaints ] || fail "$*: the grader complained: $(cat complaints)"
   [ "$code $(tail -n 1 report)" = "$expected" ] || fail "$*: exited with $code, expected $expected"
 }
 

@@ -19,7 +19,7 @@ interrupt() {
   rm -f child
   # A shell's background jobs would ignore SIGINT.
   perl -e '$SIG{$_} = "DEFAULT" for qw(INT HUP); exec @ARGV' \
-    "$PROGRAM" run sort.json -- sh -c 'sleep 60 & echo $! > child; wait' > report &
+    "$PROGRAM" run sort.json -- sh -c 'sleep 60 & echo $! > child; wait' > report 2> complaints &
   grader=$!
   eventually test -s child
   kill "-$1" "$grader"
@@ -27,6 +27,7 @@ interrupt() {
   wait "$grader" || code=$?
   [ "$code" = "$2" ] || fail "$1 gave exit code $code"
   eventually test ! -e "/proc/$(cat child)"
+  [ ! -s complaints ] || fail "$1: the grader complained: $(cat complaints)"
 }
 
 for signal in "TERM 143" "INT 130" "HUP 129"; do
