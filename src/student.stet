@@ -129,6 +129,9 @@ fn Program.measure(self, cpu: Int, budget: Budget) -> Run {
     else fail Trouble { reason: "the system didn't give the program's processor time" }
   stopwatch.used_at_least((user_us + system_us) / 1000)
 
+  // A wait that collects the child warns on standard error if any leftovers had to be killed. So
+  // it's left to be collected when it's dropped.
+  Exec.defer_reaping(child, true)
   ending: Ending = match exec.wait_for_end(child) {
     :exited(code) => :exited(code)
     :killed(signal) => if overrun is some(allowance) {
