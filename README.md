@@ -18,6 +18,8 @@ The teacher runs this on the computer that the limit was chosen for, and hands o
 | `--tolerance` | The percentage by which a run's two calibrations may differ | 15 |
 | `--attempts` | The most times to run one program | 3 |
 | `--wait` | How long a program may sleep or block | 5s |
+| `--max-output` | The MB that it may write to each output file | 100 |
+| `--max-ram` | The MB of RAM that its processes may hold in all | 1000 |
 
 ## Judging a program
     seq 1000000 | shuf > numbers
@@ -28,6 +30,8 @@ That prints a report, with a paragraph for each attempt:
     Teacher's limit: 2.000 s on the processor
     Mix: 70% calculation, 30% memory work
     Sleep allowed: 5.000 s
+    Output allowed: 100 MB in each file
+    RAM allowed: 1000 MB
     Busy machine: a wait for it of over 0.020 s, and over 10% of the processor time
     Borderline: up to 25% over the limit, which isn't too slow on a busy machine
     Rounding: counted times down, and drifts, slowdowns and limits up

@@ -6,7 +6,7 @@ import system
 import tasks
 import ./bench { Bench, ThisComputer, Trouble }
 import ./calibration { Percent }
-import ./exercise { AttemptCap, Exercise }
+import ./exercise { AttemptCap, Exercise, Megabytes, default_output_mb, default_ram_mb }
 import ./exercise_file
 import ./grading
 import ./promises
@@ -27,11 +27,13 @@ type Span = Duration
   where 1ms <= it <= 1h and it.micros() % 1000 == 0, "has to be whole milliseconds, from 1ms to 1h"
 
 data Terms {
-  limit: Span,               // the processor time that's allowed on this computer
-  memory: Percent,           // how much of that time is memory work, and not calculation
-  tolerance: Percent = 15,   // how far the calibrations before and after a run may differ
+  limit: Span,  // the processor time that's allowed on this computer
+  memory: Percent,  // how much of that time is memory work, and not calculation
+  tolerance: Percent = 15,  // how far the calibrations before and after a run may differ
   attempts: AttemptCap = 3,  // the most times to run one program
-  wait: Span = 5s,           // how long a program may sleep or block
+  wait: Span = 5s,  // how long a program may sleep or block
+  max_output: Megabytes = default_output_mb,  // how much it may write to each output file
+  max_ram: Megabytes = default_ram_mb,  // how much RAM its processes may hold in all
 }
 
 data Streams {
@@ -47,6 +49,8 @@ Terms is cli.Cli {
   limit as "--limit TIME"
   memory as "--memory PERCENT"
   tolerance as "--tolerance PERCENT"
+  max_output as "--max-output MB"
+  max_ram as "--max-ram MB"
 }
 
 // A signal isn't noticed during a calibration, which can take seconds on a slow computer.
@@ -68,6 +72,8 @@ fn create(file: Path, terms: Terms) -> u8 {
     tolerance_percent: terms.tolerance,
     max_attempts: terms.attempts,
     wait_ms: terms.wait.ms(),
+    max_output_mb: terms.max_output,
+    max_ram_mb: terms.max_ram,
     reference: reference.measure(terms.tolerance),
   }
 

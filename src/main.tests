@@ -25,6 +25,27 @@ test "terms that make no sense are refused" with scenarios {
   })
 }
 
+test "an allowance has to be a whole number of MB, from 1 to a million" with scenarios {
+  option = each("--max-output", "--max-ram")
+  amount = each("0", "-1", "1000001", "1.5", "1e3", "5MB")
+  with_tool(() => {
+    result = run_command("new e.json --limit 2s --memory 30 {option} {amount}")
+    expect result is CommandResult { exit_code: 2, stdout: "", .. }
+    expect result.stderr.contains(option)
+    expect read_file("e.json") is none
+  })
+}
+
+test "a run can't be given allowances of its own" with scenarios {
+  option = each("--max-output", "--max-ram")
+  with_tool(() => {
+    write_file("e.json", exercise_file.encode(sorting()))
+    result = run_command("run e.json {option} 2000 -- true")
+    expect result is CommandResult { exit_code: 2, stdout: "", .. }
+    expect result.stderr.contains(option)
+  })
+}
+
 test "there's no verdict without an exercise and a program" with scenarios {
   (arguments, complaint) = each(
     ("missing.json -- sort", "no such file"),

@@ -103,6 +103,8 @@ fn check_givens(exercise: Exercise, trial: Trial, terms: Str, paragraph: Str) {
   expect numbers(terms, "Teacher's limit:") == [exercise.limit_ms]
   expect numbers(terms, "Mix:") == [100 - exercise.memory_percent, exercise.memory_percent]
   expect numbers(terms, "Sleep allowed:") == [exercise.wait_ms]
+  expect numbers(terms, "Output allowed:") == [exercise.max_output_mb]
+  expect numbers(terms, "RAM allowed:") == [exercise.max_ram_mb]
   expect numbers(paragraph, "Drift").all(percent => percent == exercise.tolerance_percent)
   for (column, measured) in [(0, trial.before), (1, trial.after), (4, exercise.reference)] {
     expect numbers(paragraph, "calculation")[column] == measured.calculation_us

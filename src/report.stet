@@ -30,6 +30,8 @@ fn terms(exercise: Exercise) -> Text {
     Teacher's limit: {seconds(exercise.limit_ms)} on the processor
     Mix: {100 - memory}% calculation, {memory}% memory work
     Sleep allowed: {seconds(exercise.wait_ms)}
+    Output allowed: {exercise.max_output_mb} MB in each file
+    RAM allowed: {exercise.max_ram_mb} MB
     Busy machine: a wait for it of over {seconds(verdict.unnoticed_wait_ms)}, and over {verdict.crowded_percent}% of the processor time
     Borderline: up to {verdict.borderline_percent}% over the limit, which isn't too slow on a busy machine
     Rounding: counted times down, and drifts, slowdowns and limits up

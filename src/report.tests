@@ -14,6 +14,8 @@ test "a report shows each attempt's arithmetic" {
     Teacher's limit: 2.000 s on the processor
     Mix: 70% calculation, 30% memory work
     Sleep allowed: 5.000 s
+    Output allowed: 20 MB in each file
+    RAM allowed: 500 MB
     Busy machine: a wait for it of over 0.020 s, and over 10% of the processor time
     Borderline: up to 25% over the limit, which isn't too slow on a busy machine
     Rounding: counted times down, and drifts, slowdowns and limits up

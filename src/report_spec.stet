@@ -16,6 +16,8 @@ pub spec fn terms(exercise: Exercise) -> Text {
   "Teacher's limit: {seconds(exercise.limit_ms)} on the processor\n"
     + "Mix: {100 - exercise.memory_percent}% calculation, {exercise.memory_percent}% memory work\n"
     + "Sleep allowed: {seconds(exercise.wait_ms)}\n"
+    + "Output allowed: {exercise.max_output_mb} MB in each file\n"
+    + "RAM allowed: {exercise.max_ram_mb} MB\n"
     + "Busy machine: a wait for it of over {seconds(by_hand.busy_wait_ms)}, and over {by_hand.busy_percent}% of the processor time\n"
     + "Borderline: up to {by_hand.borderline_percent}% over the limit, which isn't too slow on a busy machine\n"
     + "Rounding: counted times down, and drifts, slowdowns and limits up"

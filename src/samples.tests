@@ -18,6 +18,8 @@ pub fn sorting() -> Exercise {
     tolerance_percent: 10,
     max_attempts: 3,
     wait_ms: 5000,
+    max_output_mb: 20,
+    max_ram_mb: 500,
     reference: timed(5000, 8000),
   }
 }

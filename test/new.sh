@@ -2,10 +2,21 @@
 # Makes an exercise with the built program, which has to time the real workloads.
 set -eu
 
+# has FILE TERM...
+has() {
+  file=$1
+  shift
+  for term; do
+    tr -d '" ' < "$file" | grep -qx "$term," || { echo "$file doesn't have $term"; exit 1; }
+  done
+}
+
 "$PROGRAM" new sort.json --limit 1.5s --memory 30 --tolerance 100 --attempts 7 --wait 2s
-for term in limit_ms:1500 memory_percent:30 tolerance_percent:100 max_attempts:7 wait_ms:2000; do
-  tr -d '" ' < sort.json | grep -qx "$term," || { echo "the file doesn't have $term"; exit 1; }
-done
+has sort.json limit_ms:1500 memory_percent:30 tolerance_percent:100 max_attempts:7 wait_ms:2000
+has sort.json max_output_mb:100 max_ram_mb:1000
+
+"$PROGRAM" new e.json --limit 2s --memory 30 --tolerance 100 --max-output 1 --max-ram 1000000
+has e.json max_output_mb:1 max_ram_mb:1000000
 
 # A workload that the compiler had optimized away would take next to no time.
 for workload in calculation memory; do
