@@ -14,6 +14,8 @@ test "a clear result takes one attempt" {
     (ran(2100), Verdict.too_slow),
     (stopped_asleep(5001), Verdict.stuck_waiting),
     (ran(5, ending: :exited(1)), Verdict.unable_to_judge),
+    (ran(5, ending: :exceeded(:output)), Verdict.unable_to_judge),
+    (ran(5, 9000, :exceeded(:ram)), Verdict.unable_to_judge),
   )
   Student.runs = [run]
   expect outcome() == (expected, 1)

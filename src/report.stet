@@ -129,8 +129,8 @@ fn signal_name(number: Int) -> Text {
   "SIG{kind.name.upper_ascii()}"
 }
 
-fn describe_ending(ending: Ending) -> Text {
-  claim result == report_spec.ending(ending)
+fn describe_ending(exercise: Exercise, ending: Ending) -> Text {
+  claim result == report_spec.ending(exercise, ending)
 
   match ending {
     :exited(code) => "exited with code {code}"
@@ -138,6 +138,8 @@ fn describe_ending(ending: Ending) -> Text {
     :stopped(:processor) => "stopped, well past the limit"
     :stopped(:machine) => "stopped, as the machine was too busy to let it finish"
     :stopped(:asleep) => "stopped, after sleeping too long"
+    :exceeded(:output) => "wrote more than the {exercise.max_output_mb} MB allowed"
+    :exceeded(:ram) => "held more than the {exercise.max_ram_mb} MB of RAM allowed"
   }
 }
 
@@ -174,7 +176,7 @@ fn lines_below_table(exercise: Exercise, trial: Trial) -> List<Text> {
   ]
 
   if times.untimed_ms > 0 { lines.push("  Untimed      {doubt(times)}") }
-  lines.push("  Ending       {describe_ending(trial.run.ending)}")
+  lines.push("  Ending       {describe_ending(exercise, trial.run.ending)}")
   lines.push("  Finding      {reasoning(exercise, trial)}")
   lines
 }

@@ -72,6 +72,18 @@ test "a report says how the run ended, and why it got its verdict" {
       "unable to judge",
     ),
     (
+      ran(5, ending: :exceeded(:output)),
+      "wrote more than the 20 MB allowed",
+      "0.005 s <= 2.000 s, but the program failed",
+      "unable to judge",
+    ),
+    (
+      ran(5, ending: :exceeded(:ram)),
+      "held more than the 500 MB of RAM allowed",
+      "0.005 s <= 2.000 s, but the program failed",
+      "unable to judge",
+    ),
+    (
       ran(5, 30_000, :stopped(:machine)),
       "stopped, as the machine was too busy to let it finish",
       "0.005 s <= 2.000 s, but the program didn't get to finish",

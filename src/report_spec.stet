@@ -46,7 +46,7 @@ pub spec fn arithmetic(exercise: Exercise, trial: Trial) -> Text {
   "{seconds(exercise.limit_ms)} x ({100 - share}% x {calculation} + {share}% x {memory}) = {limit}"
 }
 
-pub spec fn ending(how: Ending) -> Text {
+pub spec fn ending(exercise: Exercise, how: Ending) -> Text {
   match how {
     :exited(code) => "exited with code {code}"
     :killed(signal) => {
@@ -56,6 +56,8 @@ pub spec fn ending(how: Ending) -> Text {
     :stopped(:processor) => "stopped, well past the limit"
     :stopped(:machine) => "stopped, as the machine was too busy to let it finish"
     :stopped(:asleep) => "stopped, after sleeping too long"
+    :exceeded(:output) => "wrote more than the {exercise.max_output_mb} MB allowed"
+    :exceeded(:ram) => "held more than the {exercise.max_ram_mb} MB of RAM allowed"
   }
 }
 
@@ -100,9 +102,10 @@ pub spec fn lines_below_table(exercise: Exercise, trial: Trial) -> [Text] {
     []
   }
 
-  figures
-    + untimed
-    + ["  Ending       {ending(trial.run.ending)}", "  Finding      {finding(exercise, trial)}"]
+  figures + untimed + [
+    "  Ending       {ending(exercise, trial.run.ending)}",
+    "  Finding      {finding(exercise, trial)}",
+  ]
 }
 
 pub spec fn conclusion(exercise: Exercise, last: Attempt) -> Text {

@@ -15,8 +15,11 @@ pub data Times {
 
 pub fn Times.most_processor_ms(self) -> Int { @processor_ms + @untimed_ms }
 
-// The allowance that a program was stopped for exceeding.
+// The allowance of time that a program was stopped for exceeding.
 pub type Overrun = processor | machine | asleep
 
-pub type Ending = exited(Int) | killed(Int) | stopped(Overrun)
+// The allowance of space that a program went over, whether or not it then had to be stopped.
+pub type Excess = output | ram
+
+pub type Ending = exited(Int) | killed(Int) | stopped(Overrun) | exceeded(Excess)
 pub data Run { times: Times, ending: Ending }

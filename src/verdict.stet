@@ -94,7 +94,7 @@ pub fn judge(exercise: Exercise, trial: Trial) -> Finding {
     return match run.ending {
       :exited(0) if run.times.most_processor_ms() > limit_ms => :work_untimed
       :exited(0) => :within_limit
-      :exited(_) | :killed(_) => :program_failed
+      :exited(_) | :killed(_) | :exceeded(_) => :program_failed
       :stopped(_) => :stopped_early
     }
   }
@@ -103,6 +103,19 @@ pub fn judge(exercise: Exercise, trial: Trial) -> Finding {
 
   is_borderline = run.times.processor_ms <= borderline_ms(limit_ms)
   if is_borderline and is_crowded(run.times) { :crowded_near_limit } else { :over_limit }
+}
+
+// Going over an allowance of space is judged just as a crash at that moment would be.
+pub proof fn excess_is_like_a_crash(exercise: Exercise, trial: Trial, signal: Int) {
+  require trial.run.ending is :exceeded(_)
+
+  spec crashed = Trial { ..trial, run: Run { ..trial.run, ending: :killed(signal) } }
+  spec found = judge(exercise, trial)
+  claim found == judge(exercise, crashed)
+  claim found.verdict != :within_time
+  claim if trial.run.times.processor_ms <= trial.limit_ms(exercise) {
+    found.verdict == :unable_to_judge and not found.is_worth_repeating
+  }
 }
 
 // A student can't be told "by the other calibration, you'd have passed".

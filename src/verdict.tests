@@ -50,7 +50,7 @@ test "a program isn't stuck if its final times show that it kept to its allowanc
 }
 
 test "a program that fails can be too slow, but not within time" {
-  ending = each(run.Ending.exited(1), :killed(11))
+  ending = each(run.Ending.exited(1), :killed(11), :exceeded(:output), :exceeded(:ram))
   expect when_steady(ran(5, ending: ending)) == :program_failed
   expect when_steady(ran(2001, ending: ending)) == :over_limit
 }
