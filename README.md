@@ -72,6 +72,20 @@ children avoids that.
 rights, so a hostile one could tamper with the grading. It needs a kernel that has `schedstat` and
 `children` in /proc/PID/task/TID, and about 70 MB of memory.
 
+## Runaway programs
+A program that goes over an allowance is stopped at once, with all its children, and its `Ending`
+line says which it was. It's judged as if it had crashed then, so inside its time limit it's unable
+to judge, and isn't repeated. An MB is 1,000,000 bytes. The allowances are never scaled, and an
+exercise file that has none gets the defaults.
+
+**Output.** The `--output` and `--errors` files each have the whole allowance. A program that makes
+either one longer has gone over, even if it then exits with 0, and the file is cut to the allowance.
+Discarded output, and files that the program opens itself, aren't limited.
+- The files are measured every 10 ms and at the end. So one can briefly be tens of MB too long, and
+  what a program writes over, or erases again between two looks, isn't counted.
+- A grader that's suspended stops nothing until it's resumed, and one that gets SIGKILL can't cut
+  the files.
+
 ## What's proved, and what's tested
 These are proved, whatever times are measured:
 - The verdict that's printed means what it says (src/promises.stet):

@@ -4,9 +4,10 @@ import io
 import tasks
 import ./bench { Trouble }
 import ./budget { Budget }
+import ./outputs { Outputs }
 import ./processes
 import ./redirects { Redirects }
-import ./run { Ending, Overrun, Run }
+import ./run { Ending, Excess, Overrun, Run }
 import ./stopwatch { Look, Stopwatch }
 
 const look_every = 10ms
@@ -16,6 +17,9 @@ const look_closely_every = 1ms
 
 // Killing a program takes a moment, unless it's caught in a disk or a network share that hangs.
 const time_to_die = 30s
+
+// This is shorter, since a grader that's been interrupted still has its report to write.
+const time_to_die_if_abandoned = 5s
 
 pub port Student {
   run(cpu: Int, budget: Budget) within forever -> ran(Run) | failed(Trouble)
@@ -75,19 +79,25 @@ fn time_to_next_look(stopwatch: Stopwatch) -> Duration {
   if stopwatch.is_losing_time() { look_closely_every } else { look_every }
 }
 
+// Why a program has to be stopped.
+type Stop = time(Overrun) | space(Excess)
+
 // Returns none if the program ends by itself.
 fn watch(
   child: exec.Child,
   cpu: Int,
   budget: Budget,
+  outputs: Outputs,
   started: MonotonicTime,
   edit stopwatch: Stopwatch,
-) -> Overrun? {
-  claim if succeeds and result == :processor { stopwatch.processor_ms > budget.processor_ms }
+) -> Stop? {
+  claim if succeeds and result == :time(:processor) { stopwatch.processor_ms > budget.processor_ms }
 
   // There's no keeper to find if the program has already ended.
   keeper = processes.stat(Exec.pid(child))?.parent
   while not ends_within(child, time_to_next_look(stopwatch)) {
+    if outputs.is_any_over(budget.output_bytes) { return :space(:output) }
+
     elapsed = Clock.monotonic() - started
     if keeper is some(root) {
       members = processes.tree(root)
@@ -96,27 +106,23 @@ fn watch(
       stopwatch.record(look, elapsed, Clock.monotonic() - started)
     }
 
-    if budget.overrun(stopwatch.times(elapsed)) is some(overrun) { return overrun }
+    if budget.overrun(stopwatch.times(elapsed)) is some(overrun) { return :time(overrun) }
   }
 
   none
 }
 
-fn Program.measure(self, cpu: Int, budget: Budget) -> Run {
-  claim exec.start.calls.size <= 1
-
+fn see_to_end(child: exec.Child, cpu: Int, budget: Budget, outputs: Outputs) -> Run {
   // It's only killed for going over its budget, and the time that's judged bears that out.
   claim before Exec.signal(_, _, _) { last watch returned some(_) }
   claim if succeeds and result.ending == :stopped(:processor) {
     budget.overrun(result.times) == :processor
   }
 
-  processes.check_support()
-  child = @start(cpu)
   started = Clock.monotonic()
   var stopwatch = Stopwatch(cpu)
-  overrun = watch(child, cpu, budget, started, edit stopwatch)
-  if overrun is not none {
+  stop = watch(child, cpu, budget, outputs, started, edit stopwatch)
+  if stop is not none {
     // This can fail because the program has just ended, so it's the wait that decides.
     _ = Exec.signal(child, :kill, group: false)
     if not ends_within(child, time_to_die) {
@@ -133,15 +139,33 @@ fn Program.measure(self, cpu: Int, budget: Budget) -> Run {
   // it's left to be collected when it's dropped.
   Exec.defer_reaping(child, true)
   ending: Ending = match exec.wait_for_end(child) {
+    :exited(_) | :killed(_) if stop is some(:space(excess)) => :exceeded(excess)
+    :killed(_) if stop is some(:time(overrun)) => :stopped(overrun)
     :exited(code) => :exited(code)
-    :killed(signal) => if overrun is some(allowance) {
-      :stopped(allowance)
-    } else {
-      :killed(signal)
-    }
+    :killed(signal) => :killed(signal)
     :timed_out => fail bench.interrupted()
     :gone => panic("nothing else waits for the program")
   }
 
   Run { times: stopwatch.times(elapsed), ending }
+}
+
+fn Program.measure(self, cpu: Int, budget: Budget) -> Run {
+  claim exec.start.calls.size <= 1
+  claim before Exec.signal(_, _, _) { last watch returned some(_) or see_to_end failed _ }
+  claim if succeeds and result.ending == :stopped(:processor) {
+    budget.overrun(result.times) == :processor
+  }
+
+  processes.check_support()
+  outputs = Outputs.open(@redirects)
+  child = @start(cpu)
+  run = see_to_end(child, cpu, budget, outputs) catch failure {
+    // It has to be gone before its files are cut, or it would lengthen them again.
+    _ = exec.stop(child, :kill, time_to_die_if_abandoned)
+    _ = outputs.cut_to(budget.output_bytes)
+    fail failure
+  }
+
+  if outputs.cut_to(budget.output_bytes) { Run { ..run, ending: :exceeded(:output) } } else { run }
 }

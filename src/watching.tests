@@ -174,7 +174,13 @@ fn measure(workers: List<Worker>) -> Times {
   })
 
   program = Program { words: ["sort"], redirects: Redirects {} }
-  budget = Budget { processor_ms: 60_000, machine_ms: 60_000, asleep_ms: 60_000 }
+  budget = Budget {
+    processor_ms: 60_000,
+    machine_ms: 60_000,
+    asleep_ms: 60_000,
+    output_bytes: 1000,
+  }
+
   (outcome, _) = with Student = program {
     tasks.race(() => Student.run(0, budget), () => play(workers))
   }

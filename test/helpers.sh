@@ -26,3 +26,12 @@ judged() {
 reported() {
   grep -q "$1" report || fail "the report doesn't have: $1"
 }
+
+# ended_once ENDING ARGUMENT... expects a program to be left unjudged by one attempt.
+ended_once() {
+  ending=$1
+  shift
+  judged 5 "unable to judge" "$@"
+  reported "^  Ending       $ending\$"
+  [ "$(grep -c '^Attempt' report)" = 1 ] || fail "$*: it was repeated"
+}

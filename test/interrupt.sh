@@ -3,7 +3,7 @@
 set -eu
 . "$(dirname "$0")/helpers.sh"
 
-exercise sort.json --limit 10s --wait 60s
+exercise sort.json --limit 10s --wait 60s --max-output 1
 
 # Waits for up to 30 s until a command succeeds.
 eventually() {
@@ -39,3 +39,18 @@ done
 
 # There can't be a report after this, but the program still mustn't live on.
 interrupt KILL 137
+
+# Output is cut even if the attempt is abandoned. The grader is suspended while it's written.
+"$PROGRAM" run sort.json --output long -- sh -c '
+  touch started; until [ -e go ]; do sleep 0.05; done
+  head -c 2000000 /dev/zero; touch written; while :; do echo more; done' > report &
+grader=$!
+eventually test -e started
+kill -STOP "$grader"
+touch go
+eventually test -e written
+kill -TERM "$grader"
+kill -CONT "$grader"
+code=0
+wait "$grader" || code=$?
+[ "$code $(wc -c < long)" = "143 1000000" ] || fail "exit code $code, and $(wc -c < long) bytes"
