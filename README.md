@@ -80,11 +80,17 @@ exercise file that has none gets the defaults.
 
 **Output.** The `--output` and `--errors` files each have the whole allowance. A program that makes
 either one longer has gone over, even if it then exits with 0, and the file is cut to the allowance.
-Discarded output, and files that the program opens itself, aren't limited.
-- The files are measured every 10 ms and at the end. So one can briefly be tens of MB too long, and
-  what a program writes over, or erases again between two looks, isn't counted.
-- A grader that's suspended stops nothing until it's resumed, and one that gets SIGKILL can't cut
-  the files.
+Discarded output, and files that the program opens itself, aren't limited. The two files' lengths are
+looked at every 10 ms and at the end. So one can briefly be tens of MB too long, and what a program
+writes over, or erases before it's been seen to be too much, isn't counted.
+
+**RAM.** What counts is resident memory, added up over the program's processes. Address space that's
+only reserved doesn't count, and threads don't multiply it. It's a guard for the computer, and not an
+exact measure: it's looked at every 10 ms, so a brief peak may be missed, and pages that processes
+share may count for each.
+
+A grader that's suspended stops nothing until it's resumed, and one that gets SIGKILL can't cut the
+files.
 
 ## What's proved, and what's tested
 These are proved, whatever times are measured:

@@ -17,8 +17,14 @@ const sleep_margin_ms = 100
 
 const bytes_per_mb = 1_000_000
 
-// The most that each of a run's times may be, and the length of each output file.
-pub data Budget { processor_ms: Int, machine_ms: Int, asleep_ms: Int, output_bytes: Size }
+// The most that each of a run's times may be, and each of its output files, and its RAM.
+pub data Budget {
+  processor_ms: Int,
+  machine_ms: Int,
+  asleep_ms: Int,
+  output_bytes: Size,
+  ram_bytes: Size,
+}
 
 // The limit isn't known until the second calibration, so this allows for the slowest one that could
 // agree with the first, and then for the borderline above that.
@@ -30,6 +36,7 @@ pub fn Budget.new(exercise: Exercise, before: Calibration) -> Budget {
     machine_ms: patience * processor_ms + extra_patience_ms,
     asleep_ms: exercise.wait_ms + sleep_margin_ms,
     output_bytes: exercise.max_output_mb * bytes_per_mb,
+    ram_bytes: exercise.max_ram_mb * bytes_per_mb,
   }
 }
 

@@ -1,17 +1,34 @@
 import ./samples { sorting, timed }
 
 test "the budget is the limit, with room for the tolerance and the borderline" {
-  expect Budget(sorting(), timed(5000, 8000))
-    == Budget { processor_ms: 2750, machine_ms: 29_500, asleep_ms: 5100, output_bytes: 20_000_000 }
+  expect Budget(sorting(), timed(5000, 8000)) == Budget {
+    processor_ms: 2750,
+    machine_ms: 29_500,
+    asleep_ms: 5100,
+    output_bytes: 20_000_000,
+    ram_bytes: 500_000_000,
+  }
 }
 
 test "a slow computer gets more processor time, but no more sleep or space" {
-  expect Budget(sorting(), timed(15_000, 24_000))
-    == Budget { processor_ms: 8250, machine_ms: 84_500, asleep_ms: 5100, output_bytes: 20_000_000 }
+  expect Budget(sorting(), timed(15_000, 24_000)) == Budget {
+    processor_ms: 8250,
+    machine_ms: 84_500,
+    asleep_ms: 5100,
+    output_bytes: 20_000_000,
+    ram_bytes: 500_000_000,
+  }
 }
 
 test "a program may use all of each allowance, and no more" {
-  budget = Budget { processor_ms: 10, machine_ms: 20, asleep_ms: 30, output_bytes: 40 }
+  budget = Budget {
+    processor_ms: 10,
+    machine_ms: 20,
+    asleep_ms: 30,
+    output_bytes: 40,
+    ram_bytes: 50,
+  }
+
   full = Times { processor_ms: 10, machine_ms: 20, asleep_ms: 30 }
   expect budget.overrun(full) is none
   expect budget.overrun(Times { ..full, processor_ms: 11 }) == :processor

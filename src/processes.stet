@@ -135,6 +135,31 @@ pub fn tree(root: Int) -> List<Member> {
   members
 }
 
+// Each thread shows the whole process's figure, but one that has ended shows none. That may be the
+// main thread, while the others go on.
+fn Member.resident_bytes(self) -> Int {
+  for thread in @threads {
+    status = read_in("/proc/{@pid}/task/{thread.id}", "status") else continue
+    resident = status_value(status, "VmRSS:") else continue
+    kibibytes = resident.strip_suffix(" kB")?.to_int()
+      else fail Garbled { file: "/proc/{@pid}/task/{thread.id}/status" }
+    return 1024 * kibibytes
+  }
+
+  0
+}
+
+// Processes are read one by one, so RAM that one frees and another then fills could count twice.
+// A total that's over is therefore read again, and each counts for what it held both times.
+pub fn hold_more_than(members: [Member], max_bytes: Size) -> Bool {
+  first_reading = members.map(member => member.resident_bytes())
+  if first_reading.sum() <= max_bytes { return false }
+
+  var held = 0
+  for index, member in members { held += min(first_reading[index], member.resident_bytes()) }
+  held > max_bytes
+}
+
 // What the machine has counted since it booted.
 pub data Counters {
   // The processes and threads that have been started, by anyone.

@@ -135,3 +135,25 @@ test "whatever stage each child is at, no work is counted twice" (children: List
   show(edit disk, 10, "R", 0, reaped, listed)
   expect worked - on_its_way <= ticks_in_tree(disk) <= worked
 }
+
+fn holding(kibibytes: Str) -> List<u8> {
+  concat([
+    status("S (sleeping)"),
+    "VmSize:\t 2000000 kB\nVmHWM:\t  900000 kB\nVmRSS:\t     {kibibytes} kB\n",
+  ])
+}
+
+// Process 10 has two threads, 20's main thread has ended, and 30 has ended altogether.
+test "RAM is what's resident, once for each process"
+    with Fs, Disk, FileInfo, FileControl =
+      proc_with([(10, 10, "20 30 "), (10, 11, ""), (20, 20, ""), (20, 21, ""), (30, 30, "")]) {
+  Fs.files["/proc/10/task/10/status"] = holding("300")
+  Fs.files["/proc/10/task/11/status"] = holding("300")
+  Fs.files["/proc/20/task/21/status"] = holding("700")
+  members = tree(10)
+  expect not hold_more_than(members, 1_024_000)
+  expect hold_more_than(members, 1_023_999)
+
+  Fs.files["/proc/20/task/21/status"] = holding("lots")
+  expect hold_more_than(members, 1_024_000) fails Garbled { .. }
+}

@@ -104,6 +104,9 @@ fn watch(
       counters = processes.counters(cpu)
       look = Look { members, started: counters.started, idle: counters.idle }
       stopwatch.record(look, elapsed, Clock.monotonic() - started)
+
+      below_keeper = members.filter(member => member.pid != root)
+      if processes.hold_more_than(below_keeper, budget.ram_bytes) { return :space(:ram) }
     }
 
     if budget.overrun(stopwatch.times(elapsed)) is some(overrun) { return :time(overrun) }

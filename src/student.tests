@@ -20,7 +20,13 @@ with Exec, Scripts = FakeExec.new(),
 
 fn run_on_cpu_2(redirects: Redirects = Redirects {}) -> Student.run {
   program = Program { words: ["sort", "-n"], redirects }
-  program.run(2, Budget { processor_ms: 1000, machine_ms: 3000, asleep_ms: 2000, output_bytes: 4 })
+  program.run(2, Budget {
+    processor_ms: 1000,
+    machine_ms: 3000,
+    asleep_ms: 2000,
+    output_bytes: 4,
+    ram_bytes: 1000,
+  })
 }
 
 test "a program runs on the chosen CPU, and is charged its user and system time" {

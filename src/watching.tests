@@ -1,5 +1,5 @@
-// Plays programs out in a simulated /proc, a millisecond at a time, and compares the times that the
-// grader measures with what they really did.
+// Plays programs out in a simulated /proc, a millisecond at a time, and compares what the grader
+// measures with what they really did.
 import exec { FakeExec, FakeStreams, Script, Scripts }
 import sim
 import system { FakeDisk }
@@ -7,7 +7,7 @@ import tasks
 import unix { FakeProcess, Process, ProcessControl }
 import ./budget { Budget }
 import ./redirects { Redirects }
-import ./run { Times }
+import ./run { Ending, Run, Times }
 import ./student { Program, Student }
 
 fn bare_proc() -> FakeDisk {
@@ -29,7 +29,7 @@ type Brief = Int where 1 <= it <= 15
 data Spell { activity: Activity, ms: Brief, is_childs: Bool }
 
 // A process that goes through its spells on one CPU, and then sleeps until the program ends.
-data Worker { spells: List<Spell>, cpu: Int = 0, drops_children: Bool = false }
+data Worker { spells: List<Spell>, cpu: Int = 0, drops_children: Bool = false, kib: Int = 0 }
 
 data Task {
   pid: Int,
@@ -41,6 +41,7 @@ data Task {
   queued_us: Int = 0,
   reaped_us: Int = 0,
   reaped_faults: Int = 0,
+  kib: Int = 0,
 }
 
 const keeper_pid = 7
@@ -59,7 +60,7 @@ fn show(task: Task, children: [Int]) {
   numbers = fields[4..].map(field => "{field}").join(" ")
   thread = "/proc/{task.pid}/task/{task.pid}"
   put("/proc/{task.pid}/stat", "{task.pid} (sort) {state} {numbers}\n")
-  put("{thread}/status", "State:\t{state}\n")
+  put("{thread}/status", "State:\t{state}\nVmRSS:\t{task.kib} kB\n")
   put("{thread}/schedstat", "{1000 * task.running_us} {1000 * task.queued_us} 1\n")
   put("{thread}/children", children.map(child => "{child} ").join(""))
 }
@@ -122,13 +123,14 @@ fn play(workers: [Worker]) {
       parent: program_pid,
       cpu: worker.cpu,
       ignores_children: worker.drops_children,
+      kib: worker.kib,
     }
 
     lanes.push(Lane { worker, task })
   }
 
   // The grader runs the program on CPU 0, and its keeper may be anywhere.
-  show(Task { pid: keeper_pid, parent: 4242, cpu: 3 }, [program_pid])
+  show(Task { pid: keeper_pid, parent: 4242, cpu: 3, kib: 2000 }, [program_pid])
   show(Task { pid: program_pid, parent: keeper_pid, cpu: 0 }, lanes.map(lane => lane.task.pid))
   loop {
     for edit lane in lanes {
@@ -165,7 +167,9 @@ fn Worker.ms_kept(self) -> Int {
 // The program sleeps for this long at its end, so that it's looked at at least once.
 const last_nap_ms = 12
 
-fn measure(workers: List<Worker>) -> Times {
+const allowed_kib = 200
+
+fn watch(workers: List<Worker>) -> Run {
   sim.set_max_delay(0ms)
   longest = workers.map(worker => worker.spells.sum(spell => spell.ms)).max() else 0
   Exec.register("sort", Script {
@@ -179,6 +183,7 @@ fn measure(workers: List<Worker>) -> Times {
     machine_ms: 60_000,
     asleep_ms: 60_000,
     output_bytes: 1000,
+    ram_bytes: 1024 * allowed_kib,
   }
 
   (outcome, _) = with Student = program {
@@ -186,8 +191,10 @@ fn measure(workers: List<Worker>) -> Times {
   }
 
   :ran(run) = outcome else panic("the program can be watched")
-  run.times
+  run
 }
+
+fn measure(workers: List<Worker>) -> Times { watch(workers).times }
 
 type Pattern = List<Spell> where 1 <= it.size <= 3
 type Patterns = List<Pattern> where 1 <= it.size <= 3
@@ -244,4 +251,11 @@ test "nothing but sleep is counted as sleep" (pattern: Pattern) {
   set_time_limit(120s)
   worker = Worker { spells: keep_up(pattern, 200), cpu: each(0, 1) }
   expect measure([worker]).asleep_ms <= worker.ms_spent(:naps) + last_nap_ms
+}
+
+test "a program is stopped for its RAM just when its own processes hold too much" {
+  naps = keep_up([Spell { activity: :naps, ms: 10, is_childs: false }], 30)
+  held = [each(0, 100, 200, 201), each(0, 100, 101)]
+  run = watch(held.map(kib => Worker { spells: naps, kib }))
+  expect run.ending == if held.sum() > allowed_kib { Ending.exceeded(:ram) } else { :exited(0) }
 }

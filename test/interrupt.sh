@@ -3,7 +3,7 @@
 set -eu
 . "$(dirname "$0")/helpers.sh"
 
-exercise sort.json --limit 10s --wait 60s --max-output 1
+exercise sort.json --limit 10s --wait 60s --max-output 1 --max-ram 50
 
 # Waits for up to 30 s until a command succeeds.
 eventually() {
@@ -40,17 +40,32 @@ done
 # There can't be a report after this, but the program still mustn't live on.
 interrupt KILL 137
 
-# Output is cut even if the attempt is abandoned. The grader is suspended while it's written.
-"$PROGRAM" run sort.json --output long -- sh -c '
-  touch started; until [ -e go ]; do sleep 0.05; done
-  head -c 2000000 /dev/zero; touch written; while :; do echo more; done' > report &
-grader=$!
-eventually test -e started
-kill -STOP "$grader"
-touch go
-eventually test -e written
+# unwatched SCRIPT runs it while the grader is suspended, until it has made the file ./finished.
+unwatched() {
+  rm -f started go finished
+  "$PROGRAM" run sort.json --output long -- sh -c "
+    touch started; until [ -e go ]; do sleep 0.05; done; $1" > report &
+  grader=$!
+  eventually test -e started
+  kill -STOP "$grader"
+  touch go
+  eventually test -e finished
+}
+
+# resumed CODE
+resumed() {
+  kill -CONT "$grader"
+  code=0
+  wait "$grader" || code=$?
+  [ "$code $(wc -c < long)" = "$1 1000000" ] || fail "exit code $code, and $(wc -c < long) bytes"
+}
+
+# Output is cut even if the attempt is abandoned.
+unwatched 'head -c 2000000 /dev/zero; touch finished; while :; do echo more; done'
 kill -TERM "$grader"
-kill -CONT "$grader"
-code=0
-wait "$grader" || code=$?
-[ "$code $(wc -c < long)" = "143 1000000" ] || fail "exit code $code, and $(wc -c < long) bytes"
+resumed 143
+
+# If a program has gone over both allowances, it's the output that's named.
+unwatched "head -c 2000000 /dev/zero; perl -e '\$held = 1 x 6e7; system q(touch finished); sleep 60'"
+resumed 5
+reported "wrote more than the 1 MB allowed"
