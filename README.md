@@ -54,7 +54,7 @@ That prints a report, with a paragraph for each attempt:
 | within time | 0 | It exited with 0, inside the scaled limit |
 | too slow | 3 | It went over the limit, and the calibrations agree |
 | stuck waiting | 4 | It was stopped for sleeping or blocking too long |
-| unable to judge | 5 | It failed or couldn't be run, or every attempt was disturbed or had too much untimed work |
+| unable to judge | 5 | It failed, wrote or held too much, or couldn't be run, or every attempt was disturbed or had too much untimed work |
 
 Exit code 2 means that an option or a file couldn't be used, or the report couldn't be written.
 
@@ -73,7 +73,7 @@ rights, so a hostile one could tamper with the grading. It needs a kernel that h
 `children` in /proc/PID/task/TID, and about 70 MB of memory.
 
 ## Runaway programs
-A program that goes over an allowance is stopped at once, with all its children, and its `Ending`
+A program that goes over an allowance is stopped promptly, with all its children, and its `Ending`
 line says which it was. It's judged as if it had crashed then, so inside its time limit it's unable
 to judge, and isn't repeated. An MB is 1,000,000 bytes. The allowances are never scaled, and an
 exercise file that has none gets the defaults.
@@ -117,16 +117,22 @@ These are proved, whatever times are measured:
   finish and it was still inside its limit.
 - A longer measured wait for the machine never makes a run too slow or stuck.
 - A program is only killed for its processor time when that's past any chance of passing.
+- A run that's judged ends as having written too much exactly when one of its files was measured as
+  longer than the exercise allows. Otherwise it ends as having held too much RAM exactly when a look
+  found that. Either is judged just as a crash is, and so is never within time.
+- However a run ends, each output file that's then measured as too long is cut to the allowance,
+  unless the system refuses. None is cut to any other length.
 
 The proofs stop at the measuring, which is only tested: timing the workloads, reading /proc, adding
-up children's time, noticing dropped children, telling sleep and untimed work from waiting for the
-machine, and starting and stopping programs. So are lining up the table, joining the paragraphs, the
-other exit codes, the checks on `--input`, `--output` and `--errors`, and the exercise file. The
-ranges of the options and of the file's values are checked when they're read.
+up children's time and RAM, noticing dropped children, telling sleep and untimed work from waiting for
+the machine, watching the right output files, and starting and stopping programs. So are lining up the
+table, joining the paragraphs, the other exit codes, the checks on `--input`, `--output` and
+`--errors`, and the exercise file. The ranges of the options and of the file's values are checked
+when they're read.
 
 src/read_back.tests works generated reports out again from their text alone. src/watching.tests
 measures generated programs in a simulated /proc. The scripts in test/ try real programs, including
-on a crowded CPU. They need bash, perl and taskset.
+on a crowded CPU. They need bash, perl with threads, and taskset.
 
 Dropped children are found by looking at the program every 10 ms, and every 1 ms once it's known to
 drop them, so the untimed figure is only good to about one look, and only for the CPUs that a look

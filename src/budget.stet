@@ -29,6 +29,10 @@ pub data Budget {
 // The limit isn't known until the second calibration, so this allows for the slowest one that could
 // agree with the first, and then for the borderline above that.
 pub fn Budget.new(exercise: Exercise, before: Calibration) -> Budget {
+  // The allowances of space are the same on every computer.
+  claim result.output_bytes == 1_000_000 * exercise.max_output_mb
+  claim result.ram_bytes == 1_000_000 * exercise.max_ram_mb
+
   longest_limit = limit.scaled_ms(exercise, slowest_agreeing(before, exercise.tolerance_percent))
   processor_ms = verdict.borderline_ms(longest_limit)
   Budget {

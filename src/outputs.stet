@@ -24,6 +24,15 @@ pub fn Outputs.is_any_over(self, max_bytes: Size) -> Bool {
 
 // Returns whether any file had to be cut. It works even once the grader has been interrupted.
 pub fn Outputs.cut_to(self, max_bytes: Size) -> Bool {
+  claim if succeeds { io.File.size.calls.size == @files.size }
+  claim after io.File.size(measured) returned length {
+    length <= max_bytes
+      or io.File.resize(_, _) failed _
+      or any io.File.resize(cut, kept) returned _ {
+        cut.name == measured.name and kept == max_bytes
+      }
+  }
+
   tasks.uncanceled(forever, () => {
     var was_over = false
     for file in @files {

@@ -92,6 +92,12 @@ fn watch(
   edit stopwatch: Stopwatch,
 ) -> Stop? {
   claim if succeeds and result == :time(:processor) { stopwatch.processor_ms > budget.processor_ms }
+  claim if succeeds and result is some(:space(excess)) {
+    match excess {
+      :output => Outputs.is_any_over(_, budget.output_bytes) returned true
+      :ram => processes.hold_more_than(_, budget.ram_bytes) returned true
+    }
+  }
 
   // There's no keeper to find if the program has already ended.
   keeper = processes.stat(Exec.pid(child))?.parent
@@ -158,6 +164,18 @@ fn Program.measure(self, cpu: Int, budget: Budget) -> Run {
   claim before Exec.signal(_, _, _) { last watch returned some(_) or see_to_end failed _ }
   claim if succeeds and result.ending == :stopped(:processor) {
     budget.overrun(result.times) == :processor
+  }
+
+  // However a run ends, its files are cut to the allowance, and to nothing shorter.
+  claim after Program.start(_, _) returned _ { Outputs.cut_to(_, budget.output_bytes) called }
+  claim before io.File.resize(_, length) { length == budget.output_bytes }
+
+  // The ending names an allowance just when it was seen to be exceeded, and the output comes first.
+  claim if succeeds {
+    wrote_too_much = any io.File.size(_) returned length { length > budget.output_bytes }
+    held_too_much = processes.hold_more_than(_, budget.ram_bytes) returned true
+    (result.ending == :exceeded(:output)) == wrote_too_much
+      and (result.ending == :exceeded(:ram)) == (held_too_much and not wrote_too_much)
   }
 
   processes.check_support()
