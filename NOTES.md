@@ -1,5 +1,11 @@
 # Notes
 
+## Open questions about the spec
+- **Does output count once the program has erased it or written over it?** Here a file's length is
+  what counts, so with `--output o`, `head -c 1000001 /dev/zero; : > o` passes an allowance of 1 MB
+  if no look falls in between. That's taken as hiding work, and no breach of rule 7. Counting every
+  byte would take a pipe, which makes honest programs wait for the grader, against rule 8.
+
 ## Rules that must always hold
 1. I'm never marked too slow when the two calibrations around my run disagree beyond tolerance.
 2. A slower calibration never gives me a shorter limit for the same exercise.
@@ -43,6 +49,7 @@
   ending names that allowance, however else it ended, and names the output if it went over both.
 - The last attempt decides. A program that fails inside its limit, or can't be started, isn't repeated.
 - After SIGINT, SIGTERM or SIGHUP, the attempts so far are reported, and the grader ends by that signal.
+  The output files are still cut to the allowance.
 - `--input`, `--output` and `--errors` have to be ordinary files, and different from each other. An
   output can't be the exercise file, a file that a word of the program's command names, or the file
   that the grader's own output or errors go to. Nor can it be given as /dev/fd/N.
