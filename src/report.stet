@@ -144,7 +144,7 @@ fn describe_ending(exercise: Exercise, ending: Ending) -> Text {
 }
 
 fn reasoning(exercise: Exercise, trial: Trial) -> Text {
-  claim result == report_spec.finding(exercise, trial) by { cases verdict.judge(exercise, trial) }
+  claim result == report_spec.finding(exercise, trial)
 
   proof by_hand.gives_the_programs_answers(exercise, trial)
   used = seconds(trial.run.times.processor_ms)
