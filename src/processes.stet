@@ -135,15 +135,19 @@ pub fn tree(root: Int) -> List<Member> {
   members
 }
 
+// Linux's kB is 1024 bytes.
+fn parse_bytes(amount: [u8]) -> Size? {
+  kibibytes = try amount.strip_suffix(" kB")?.to_int()
+  Size.of(try kibibytes.checked_mul(1024))
+}
+
 // Each thread shows the whole process's figure, but one that has ended shows none. That may be the
 // main thread, while the others go on.
-fn Member.resident_bytes(self) -> Int {
+fn Member.resident_bytes(self) -> Size {
   for thread in @threads {
     status = read_in("/proc/{@pid}/task/{thread.id}", "status") else continue
     resident = status_value(status, "VmRSS:") else continue
-    kibibytes = resident.strip_suffix(" kB")?.to_int()
-      else fail Garbled { file: "/proc/{@pid}/task/{thread.id}/status" }
-    return 1024 * kibibytes
+    return parse_bytes(resident) else fail Garbled { file: "/proc/{@pid}/task/{thread.id}/status" }
   }
 
   0

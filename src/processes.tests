@@ -154,6 +154,6 @@ test "RAM is what's resident, once for each process"
   expect not hold_more_than(members, 1_024_000)
   expect hold_more_than(members, 1_023_999)
 
-  Fs.files["/proc/20/task/21/status"] = holding("lots")
+  Fs.files["/proc/20/task/21/status"] = holding(each("lots", "-1", "9222036854775808"))
   expect hold_more_than(members, 1_024_000) fails Garbled { .. }
 }
