@@ -19,11 +19,19 @@ pub fn Outputs.open(redirects: Redirects) -> Outputs {
 }
 
 pub fn Outputs.is_any_over(self, max_bytes: Size) -> Bool {
+  claim if succeeds {
+    result == any io.File.size(_) returned length { length > max_bytes }
+  }
+
   @files.any(file => file.size() > max_bytes)
 }
 
 // Returns whether any file had to be cut. It works even once the grader has been interrupted.
 pub fn Outputs.cut_to(self, max_bytes: Size) -> Bool {
+  claim if succeeds {
+    result == any io.File.size(_) returned length { length > max_bytes }
+  }
+
   claim if succeeds { io.File.size.calls.size == @files.size }
   claim after io.File.size(measured) returned length {
     length <= max_bytes

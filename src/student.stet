@@ -92,11 +92,10 @@ fn watch(
   edit stopwatch: Stopwatch,
 ) -> Stop? {
   claim if succeeds and result == :time(:processor) { stopwatch.processor_ms > budget.processor_ms }
-  claim if succeeds and result is some(:space(excess)) {
-    match excess {
-      :output => Outputs.is_any_over(_, budget.output_bytes) returned true
-      :ram => processes.hold_more_than(_, budget.ram_bytes) returned true
-    }
+  claim if succeeds {
+    wrote_too_much = any io.File.size(_) returned length { length > budget.output_bytes }
+    held_too_much = processes.hold_more_than(_, budget.ram_bytes) returned true
+    (result == :space(:output)) == wrote_too_much and (result == :space(:ram)) == held_too_much
   }
 
   // There's no keeper to find if the program has already ended.
