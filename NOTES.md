@@ -1,10 +1,7 @@
 # Notes
 
 ## Open questions about the spec
-- **Does output count once the program has erased it or written over it?** Here a file's length is
-  what counts, so with `--output o`, `head -c 1000001 /dev/zero; : > o` passes an allowance of 1 MB
-  if no look falls in between. That's taken as hiding work, and no breach of rule 7. Counting every
-  byte would take a pipe, which makes honest programs wait for the grader, against rule 8.
+None.
 
 ## Rules that must always hold
 1. I'm never marked too slow when the two calibrations around my run disagree beyond tolerance.
@@ -18,9 +15,14 @@
    more is never within time.
 8. If I keep inside the allowances for output and RAM, I'm never stopped for them, and they make no
    difference to my verdict.
+9. Nobody passes a test unless one and the same attempt was within time and gave the right answer.
+10. A student with an undecided result never gets a score.
+11. Every result in the table is the one in that student's record for that test.
 
 ## Other rules
-- A program that crashes inside its limit is unable to judge. So is one that exits with any code but 0.
+- The verdict on a program that crashes inside its limit, or exits with any code but 0, is unable to
+  judge. In a class, that's the result `failed`.
+- Output is counted by its file's length, so what a program erases between two looks doesn't count.
 - Both workloads have to agree, even if the exercise hardly uses one.
 - A computer that's faster than the teacher's gets less than the teacher's limit.
 - A run can pass when its calibrations disagree. The slower one then counts only up to the tolerance
@@ -58,3 +60,12 @@
 - `--limit` and `--wait` go from 1 ms to an hour, and `--attempts` from 1 to 100.
 - `new` never replaces a file. It gives up if no two calibrations in a row agree, out of eight.
 - An exercise file that was made with another version of the workloads is refused.
+- Whatever is in the students' folder without a leading dot is a student, even a broken link.
+- A class's students and tests are listed once, before its results folder is made.
+- Names go into the table and the records byte for byte, even if they aren't UTF-8. A carriage return
+  counts as a line break, and so is quoted.
+- A test's file may be a link to another file in the tests' folder. One that leads out of it is refused.
+- A wrong answer's line is found after the empty lines at the end of each side have been dropped.
+- If a test's file can no longer be read when its turn comes, the result is unable to judge.
+- When a record can't be written, that student gets no row. A table that can't be printed stops the
+  class too, with exit code 2.
