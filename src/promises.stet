@@ -29,6 +29,14 @@ spec fn overslept(exercise: Exercise, trial: Trial) -> Bool {
   trial.run.ending == :stopped(:asleep) and trial.run.times.asleep_ms > exercise.wait_ms
 }
 
+// Inside its limit, the program crashed, exited with an error or went over an allowance.
+pub spec fn failed_in_time(exercise: Exercise, attempt: Attempt) -> Bool {
+  attempt is :measured(_, trial)
+    and trial.run.times.processor_ms <= trial.limit_ms(exercise)
+    and trial.run.ending is :exited(_) | :killed(_) | :exceeded(_)
+    and trial.run.ending != :exited(0)
+}
+
 // No disturbance excuses a run that's more than a quarter over its limit.
 spec fn is_clear_cut(exercise: Exercise, trial: Trial) -> Bool {
   is_far_over = 4 * trial.run.times.processor_ms > 5 * trial.limit_ms(exercise)
