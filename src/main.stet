@@ -101,7 +101,7 @@ fn grade(file: Path, words: Words, streams: Streams) -> u8 {
 
   redirects.prepare(file, possible_files(words))
   program = Program { words: words.map(word => "{word.text()}"), redirects }
-  (exit_code, received) = with Student = program {
+  (exit_code, received) = with Student = take program {
     sockets.until_signal([:int, :term, :hup], time_to_report, () => grade_and_report(exercise))
   }
 

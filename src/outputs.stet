@@ -9,6 +9,8 @@ import ./redirects { Redirects }
 // The files are kept open for the whole run, since the program could rename or remove them.
 pub type Outputs { files: List<io.File> }
 
+pub fn Outputs.new() -> Outputs { Outputs { files: [] } }
+
 pub fn Outputs.open(redirects: Redirects) -> Outputs {
   var files = List<io.File>()
   for named in [redirects.output, redirects.errors] {
@@ -16,6 +18,10 @@ pub fn Outputs.open(redirects: Redirects) -> Outputs {
   }
 
   Outputs { files }
+}
+
+pub fn Outputs.opened_as(self, path: Path) -> read io.File? {
+  @files.first_where(file => file.name == path.display())
 }
 
 pub fn Outputs.is_any_over(self, max_bytes: Size) -> Bool {

@@ -1,4 +1,5 @@
 // Values that several modules' tests share.
+import system { FakeDisk }
 import ./bench { Bench }
 import ./budget { Budget }
 import ./calibration { Calibration, Micros }
@@ -55,4 +56,13 @@ pub FakeStudent is Student {
     @given += 1
     :ran(@runs[(@given - 1) % @runs.size])
   }
+}
+
+// The fake program isn't in this /proc, so all that it doesn't use counts as the machine's. The
+// scripts in test/ watch real programs.
+pub fn bare_proc() -> FakeDisk {
+  var disk = FakeDisk.new()
+  disk.files["/proc/4242/task/4242/children"] = []
+  disk.files["/proc/4242/task/4242/schedstat"] = []
+  disk
 }

@@ -25,10 +25,15 @@ pub port Student {
   run(cpu: Int, budget: Budget) within forever -> ran(Run) | failed(Trouble)
 }
 
-pub data Program { words: List<Text>, redirects: Redirects }
+pub data Program {
+  words: List<Text>,
+  redirects: Redirects,
+  // The files that its latest run wrote to, whatever it did to their names.
+  outputs: Outputs = Outputs(),
+}
 
 pub Program is Student {
-  fn run(self, cpu: Int, budget: Budget) -> Student.run {
+  fn run(edit self, cpu: Int, budget: Budget) -> Student.run {
     run = @measure(cpu, budget) catch failure {
       return :failed(match failure {
         Trouble(trouble) => trouble
@@ -158,7 +163,7 @@ fn see_to_end(child: exec.Child, cpu: Int, budget: Budget, outputs: Outputs) -> 
   Run { times: stopwatch.times(elapsed), ending }
 }
 
-fn Program.measure(self, cpu: Int, budget: Budget) -> Run {
+fn Program.measure(edit self, cpu: Int, budget: Budget) -> Run {
   claim exec.start.calls.size <= 1
   claim before Exec.signal(_, _, _) { last watch returned some(_) or see_to_end failed _ }
   claim if succeeds and result.ending == :stopped(:processor) {
@@ -178,14 +183,14 @@ fn Program.measure(self, cpu: Int, budget: Budget) -> Run {
   }
 
   processes.check_support()
-  outputs = Outputs.open(@redirects)
+  @outputs = Outputs.open(@redirects)
   child = @start(cpu)
-  run = see_to_end(child, cpu, budget, outputs) catch failure {
+  run = see_to_end(child, cpu, budget, @outputs) catch failure {
     // It has to be gone before its files are cut, or it would lengthen them again.
     _ = exec.stop(child, :kill, time_to_die_if_abandoned)
-    _ = outputs.cut_to(budget.output_bytes)
+    _ = @outputs.cut_to(budget.output_bytes)
     fail failure
   }
 
-  if outputs.cut_to(budget.output_bytes) { Run { ..run, ending: :exceeded(:output) } } else { run }
+  if @outputs.cut_to(budget.output_bytes) { Run { ..run, ending: :exceeded(:output) } } else { run }
 }

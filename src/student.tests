@@ -1,17 +1,8 @@
 import exec { FakeExec, FakeStreams, Script, Scripts }
 import sim
-import system { FakeDisk }
 import unix { FakeProcess, Process, ProcessControl }
 import ./run { Times }
-
-// The fake program isn't in this /proc, so all that it doesn't use counts as the machine's. The
-// scripts in test/ watch real programs.
-fn bare_proc() -> FakeDisk {
-  var disk = FakeDisk.new()
-  disk.files["/proc/4242/task/4242/children"] = []
-  disk.files["/proc/4242/task/4242/schedstat"] = []
-  disk
-}
+import ./samples { bare_proc }
 
 with Exec, Scripts = FakeExec.new(),
   Net = FakeStreams.new(),
@@ -19,7 +10,7 @@ with Exec, Scripts = FakeExec.new(),
   Fs, Disk, FileInfo, FileControl = bare_proc()
 
 fn run_on_cpu_2(redirects: Redirects = Redirects {}) -> Student.run {
-  program = Program { words: ["sort", "-n"], redirects }
+  var program = Program { words: ["sort", "-n"], redirects }
   program.run(2, Budget {
     processor_ms: 1000,
     machine_ms: 3000,

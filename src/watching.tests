@@ -186,7 +186,7 @@ fn watch(workers: List<Worker>) -> Run {
     ram_bytes: 1024 * allowed_kib,
   }
 
-  (outcome, _) = with Student = program {
+  (outcome, _) = with Student = take program {
     tasks.race(() => Student.run(0, budget), () => play(workers))
   }
 
