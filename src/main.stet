@@ -6,6 +6,7 @@ import system
 import tasks
 import ./bench { Bench, ThisComputer, Trouble }
 import ./calibration { Percent }
+import ./class { Class }
 import ./exercise { AttemptCap, Exercise, Megabytes, default_output_mb, default_ram_mb }
 import ./exercise_file
 import ./grading
@@ -13,6 +14,7 @@ import ./promises
 import ./redirects { Redirects }
 import ./reference
 import ./report
+import ./roster
 import ./student { Program, Student }
 import ./verdict { Verdict }
 
@@ -20,6 +22,7 @@ import ./verdict { Verdict }
 type Command =
   | new(exercise: cli.File, Terms)  // calibrate the teacher's computer, and write an exercise file
   | run(exercise: cli.File, program: Words, Streams)  // judge a student's program, given after --
+  | class(exercise: cli.File, command: Words, Folders)  // grade a class, with {} for each student
 
 type Words = List<cli.Setting> where it.size > 0
 
@@ -42,8 +45,20 @@ data Streams {
   errors: cli.File?,  // where to keep the last attempt's errors
 }
 
+data Folders {
+  tests: cli.File,     // holds each test's NAME.in and NAME.out
+  students: cli.File,  // holds a file or a folder for each student
+  results: cli.File,   // a new folder, for the records
+}
+
 Command is cli.Cli
 Streams is cli.Cli
+
+Folders is cli.Cli {
+  tests as "--tests DIR"
+  students as "--students DIR"
+  results as "--results DIR"
+}
 
 Terms is cli.Cli {
   limit as "--limit TIME"
@@ -130,6 +145,22 @@ fn grade_and_report(exercise: Exercise) -> u8 {
   exit_code_for(grading.final_verdict(exercise, attempts))
 }
 
+fn grade_class(file: Path, words: Words, folders: Folders) -> u8 {
+  exercise = exercise_file.decode(io.read(file)) catch exercise_file.Unusable(e) {
+    fail Trouble { reason: "can't use the exercise {file}: {e.reason}" }
+  }
+
+  whole_class = Class {
+    exercise,
+    tests: roster.tests(folders.tests.path()),
+    students: roster.students(folders.students.path(), words.map(word => "{word.text()}")),
+    results: folders.results.path(),
+  }
+
+  class.make_results_folder(whole_class.results)
+  if whole_class.grade() { 0 } else { exit_code_for(:unable_to_judge) }
+}
+
 fn complain(exit_code: u8, message: Str) -> u8 {
   io.report(exit_code, "fairlimit: {system.unquoted_line(message)}")
 }
@@ -138,6 +169,7 @@ fn perform(command: Command) -> u8 {
   match command {
     :new(file, terms) => create(file.path(), terms)
     :run(file, words, streams) => grade(file.path(), words, streams)
+    :class(file, words, folders) => grade_class(file.path(), words, folders)
   } catch failure {
     match failure {
       io.Error(e) => complain(unusable_input, "{e}")

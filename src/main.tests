@@ -120,3 +120,57 @@ test "a program that's never run leaves no older output behind" with scenarios {
     expect read_file("sorted") == ""
   })
 }
+
+fn write_class() {
+  write_file("e.json", exercise_file.encode(sorting()))
+  for path in ["t/a.in", "t/a.out", "s/ann"] { write_file(path, "") }
+}
+
+fn expect_refused(arguments: Str, culprit: Str) {
+  result = run_command("class {arguments}")
+  expect result is CommandResult { exit_code: 2, stdout: "", .. }
+  expect result.stderr.contains(culprit)
+  scenarios.main_host().edit_disk(disk => { expect not disk.is_folder("r") })
+}
+
+test "a class that can't be graded is refused, and nothing is created" with scenarios {
+  (arguments, culprit) = each(
+    (`missing.json --tests t --students s --results r -- sh {}`, "missing.json"),
+    (`damaged.json --tests t --students s --results r -- sh {}`, "exercise damaged.json"),
+    (`e.json --tests missing --students s --results r -- sh {}`, "missing"),
+    (`e.json --tests hidden --students s --results r -- sh {}`, "no tests in hidden"),
+    (`e.json --tests marks --students s --results r -- sh {}`, "no tests in marks"),
+    (`e.json --tests t --students hidden --results r -- sh {}`, "no students in hidden"),
+    (`e.json --tests t --students s/ann --results r -- sh {}`, "s/ann"),
+    (`e.json --tests t --students s --results r -- sh { }`, `no {}`),
+    (`e.json --tests t --students s --results r`, "COMMAND"),
+    (`e.json --tests t --students s -- sh {}`, "--results"),
+    (`e.json --tests t --students s --results marks -- sh {}`, "marks"),
+    (`e.json --tests t --students s --results marks/keep -- sh {}`, "marks/keep"),
+  )
+  with_tool(() => {
+    write_class()
+    for path in ["damaged.json", "hidden/.a.in", "hidden/.a.out"] { write_file(path, "") }
+    write_file("marks/keep", "last week's marks\n")
+    expect_refused(arguments, culprit)
+    expect read_file("marks/keep") == "last week's marks\n"
+    scenarios.main_host().edit_disk(disk => { expect not disk.is_folder("marks/ann") })
+  })
+}
+
+test "a test has to be two readable ordinary files" with scenarios {
+  (paths, culprit) = each(
+    ("t/lonely.out", "t/lonely.in"),
+    ("t/lonely.in", "t/lonely.out"),
+    ("t/b.in t/b.out/inside", "t/b.out"),
+    ("t/b.in/inside t/b.out", "t/b.in"),
+    ("t/c.in t/c.out", "t/c.in"),
+    ("t/d.in t/d.out", "t/d.out"),
+  )
+  with_tool(() => {
+    write_class()
+    for path in paths.words() { write_file(path, "") }
+    scenarios.main_host().edit_disk(disk => disk.denied = ["t/c.in", "t/d.out"])
+    expect_refused(`e.json --tests t --students s --results r -- sh {}`, culprit)
+  })
+}

@@ -35,3 +35,34 @@ ended_once() {
   reported "^  Ending       $ending\$"
   [ "$(grep -c '^Attempt' report)" = 1 ] || fail "$*: it was repeated"
 }
+
+# new_class makes empty folders for the tests and the students, ./t and ./s.
+new_class() {
+  rm -rf t s r
+  mkdir t s
+}
+
+# table_is ROW... compares the table in ./report.
+table_is() {
+  printf '%s\n' "$@" | cmp -s - report || fail "expected the table: $*"
+}
+
+# graded CODE EXERCISE WORD... leaves the table in ./report, and the records in ./r.
+graded() {
+  expected=$1
+  file=$2
+  shift 2
+  code=0
+  "$PROGRAM" class "$file" --tests t --students s --results r -- "$@" > report 2> complaints ||
+    code=$?
+  [ ! -s complaints ] || fail "$*: the grader complained: $(cat complaints)"
+  [ "$code" = "$expected" ] || fail "$*: exited with $code, expected $expected"
+}
+
+# recorded STUDENT TEST VERDICT RESULT
+recorded() {
+  [ "$(head -n 2 "r/$1/$2.txt"; tail -n 2 "r/$1/$2.txt")" = "Student: $1
+Test: $2
+Verdict: $3
+Result: $4" ] || fail "expected $3 and $4: $(cat "r/$1/$2.txt")"
+}
