@@ -1,6 +1,7 @@
 // Grades each student on each test, and prints the table.
 import file_details
 import io
+import tasks
 import ./exercise { Exercise }
 import ./gradebook
 import ./marks { Mark }
@@ -16,22 +17,30 @@ pub fn make_results_folder(results: Path) {
   }
 }
 
+// A signal only arrives during a wait, so this waits for one that came since the last.
+fn is_interrupted() -> Bool { tasks.sleep(1ms) != :woke }
+
 fn Class.grade_student(self, student: Entrant) -> List<Mark> {
   var earned = List<Mark>()
   for test in @tests {
+    if is_interrupted() { break }
     earned.push(record.judge_and_keep(@exercise, student, test, @results))
   }
 
+  earned.grow_to(@tests.size, :not_run)
   earned
 }
 
+// The rest of the table is printed even after a signal.
+fn print(line: [u8]) { tasks.uncanceled(forever, () => io.write_stdout(line)) }
+
 // Returns whether every result was decided.
 pub fn Class.grade(self) -> Bool {
-  io.write_stdout(gradebook.heading(@tests.map(test => test.name)))
+  print(gradebook.heading(@tests.map(test => test.name)))
   var is_decided = true
   for student in @students {
     earned = @grade_student(student)
-    io.write_stdout(gradebook.row(student.name, earned))
+    print(gradebook.row(student.name, earned))
     if marks.score(earned) is none { is_decided = false }
   }
 

@@ -116,10 +116,12 @@ fn grade(file: Path, words: Words, streams: Streams) -> u8 {
 
   redirects.prepare(file, possible_files(words))
   program = Program { words: words.map(word => "{word.text()}"), redirects }
-  (exit_code, received) = with Student = take program {
-    sockets.until_signal([:int, :term, :hup], time_to_report, () => grade_and_report(exercise))
-  }
+  with Student = take program { until_interrupted(() => grade_and_report(exercise)) }
+}
 
+// A signal cancels the work, and the grader ends by that signal once the work has been reported.
+fn until_interrupted(work: fn() -> u8 fails io.Error) -> u8 {
+  (exit_code, received) = sockets.until_signal([:int, :term, :hup], time_to_report, work)
   if received is some(signal) { Signals.exit_with_signal(signal) }
   exit_code
 }
@@ -158,7 +160,7 @@ fn grade_class(file: Path, words: Words, folders: Folders) -> u8 {
   }
 
   class.make_results_folder(whole_class.results)
-  if whole_class.grade() { 0 } else { exit_code_for(:unable_to_judge) }
+  until_interrupted(() => if whole_class.grade() { 0 } else { exit_code_for(:unable_to_judge) })
 }
 
 fn complain(exit_code: u8, message: Str) -> u8 {

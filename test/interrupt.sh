@@ -69,3 +69,26 @@ resumed 143
 unwatched "head -c 2000000 /dev/zero; perl -e '\$held = 1 x 6e7; system q(touch finished); sleep 60'"
 resumed 5
 reported "wrote more than the 1 MB allowed"
+
+# A class prints each row as it's done, and after a signal it begins no more tests.
+new_class
+for name in x y; do : > "t/$name.in"; echo yes > "t/$name.out"; done
+echo 'echo yes' | tee s/a > s/c
+echo 'echo begun; echo $$ > child; exec sleep 30' > s/b
+for signal in INT:130 TERM:143 HUP:129; do
+  rm -rf child r
+  perl -e '$SIG{$_} = "DEFAULT" for qw(INT HUP); exec @ARGV' \
+    "$PROGRAM" class sort.json --tests t --students s --results r -- sh {} > report 2> complaints &
+  grader=$!
+  eventually test -s child
+  table_is student,x,y,score a,passed,passed,2
+  kill "-${signal%:*}" "$grader"
+  code=0
+  wait "$grader" || code=$?
+  [ "$code" = "${signal#*:}" ] || fail "$signal: the class gave exit code $code"
+  [ ! -s complaints ] || fail "$signal: the grader complained: $(cat complaints)"
+  table_is student,x,y,score a,passed,passed,2 "b,unable to judge,not run," "c,not run,not run,"
+  recorded b x "unable to judge" "unable to judge"
+  [ "$(grep -c '^Attempt' r/b/x.txt) $(cat r/b/x.out)" = "1 begun" ] || fail "expected one attempt"
+  [ "$(echo r/* r/b/*)" = "r/a r/b r/b/x.err r/b/x.out r/b/x.txt" ] || fail "too many records"
+done
