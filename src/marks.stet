@@ -29,6 +29,7 @@ pub fn Mark.words(self) -> Str {
 pub fn by_ending(exercise: Exercise, attempt: Attempt) -> Mark? {
   spec decided = attempt.verdict(exercise)
   claim (result is none) == (decided == :within_time)
+  claim if result is none { promises.bears_out(exercise, attempt, :within_time) }
   claim (result == :too_slow) == (decided == :too_slow)
   claim (result == :stuck_waiting) == (decided == :stuck_waiting)
   claim (result is some(:failed | :unable_to_judge)) == (decided == :unable_to_judge)
@@ -36,6 +37,7 @@ pub fn by_ending(exercise: Exercise, attempt: Attempt) -> Mark? {
   // Nobody fails for what the computer did, or for a program that was never seen to its end.
   claim (result == :failed) == promises.failed_in_time(exercise, attempt)
 
+  proof promises.verdict_is_borne_out(exercise, attempt)
   :measured(_, trial) = attempt else return :unable_to_judge
   match verdict.judge(exercise, trial) {
     :within_limit => none

@@ -4,8 +4,9 @@ import system
 import tasks
 import ./answers
 import ./exercise { Exercise }
-import ./grading { Attempts }
+import ./grading
 import ./marks { Mark }
+import ./promises
 import ./redirects { Redirects }
 import ./report
 import ./roster { Entrant, Test }
@@ -13,18 +14,28 @@ import ./student { Program, Student }
 
 const kept_output_bytes = 100_000
 
+fn file(results: Path, entrant: Entrant, test: Test, extension: Str) -> Path {
+  "{results}/{entrant.name}/{test.name}.{extension}"
+}
+
 fn result_line(mark: Mark) -> Text {
+  claim result == match mark {
+    :wrong_answer(line) => "Result: wrong answer at line {line}\n"
+    else => "Result: {mark.words()}\n"
+  }
+
   place = if mark is :wrong_answer(line) { " at line {line}" } else { "" }
   "Result: {mark.words()}{place}\n"
 }
 
 fn contents(student: Str, test: Str, report_text: Str, mark: Mark) -> List<u8> {
+  claim result.ends_with(result_line(mark))
+
   heading = system.raw_name_bytes("Student: {student}\nTest: {test}\n")
   concat([heading, report_text, result_line(mark)])
 }
 
-// An answer that's gone since the class began isn't the student's fault, and doesn't stop the
-// class.
+// An answer that can no longer be read isn't the student's fault, and doesn't stop the class.
 fn by_answer(output: io.File, answer: Path) -> Mark {
   difference = answers.first_difference(output, io.open(answer)) catch e {
     io.print_error("fairlimit: couldn't check an answer: {e}")
@@ -36,11 +47,44 @@ fn by_answer(output: io.File, answer: Path) -> Mark {
 
 // Fails only if the record can't be written. A test that's interrupted still gets one.
 pub fn judge_and_keep(exercise: Exercise, entrant: Entrant, test: Test, results: Path) -> Mark {
-  folder: Path = "{results}/{entrant.name}"
-  output: Path = "{folder}/{test.name}.out"
-  errors: Path = "{folder}/{test.name}.err"
+  // A pass takes a last attempt that was within time, and then a match between its output and the
+  // answer. Nothing is run after that check, and a match is never denied its pass.
+  claim grading.grade.calls.size <= 1
+  claim never uses Student except [grading.grade]
+  claim before answers.first_difference(given, wanted) {
+    given.name == file(results, entrant, test, "out").display()
+      and wanted.name == test.answer.display()
+      and any grading.grade(graded) returned made {
+        graded == exercise and promises.is_fair(exercise, made, :within_time)
+      }
+  }
+
+  claim if succeeds {
+    (result == :passed) == (answers.first_difference returned none)
+  }
+
+  // If the last attempt wasn't within time, what it printed makes no difference.
+  claim if succeeds {
+    every grading.grade(_) returned made {
+      if marks.by_ending(exercise, made[made.size - 1]) is some(ended) { result == ended }
+    }
+  }
+
+  // There's no result until its record has been saved, with the report of all the attempts.
+  claim io.save.calls.size <= 1
+  claim if succeeds {
+    any grading.grade(_) returned made {
+      any io.save(path, saved, _) returned _ {
+        path == file(results, entrant, test, "txt")
+          and saved == contents(entrant.name, test.name, report.write(exercise, made), result)
+      }
+    }
+  }
+
+  output = file(results, entrant, test, "out")
+  errors = file(results, entrant, test, "err")
   tasks.uncanceled(forever, () => {
-    io.make_folders(folder)
+    io.make_folders("{results}/{entrant.name}")
     for path in [output, errors] { _ = io.create_new(path, replacing: none) }
   })
 
@@ -58,7 +102,7 @@ pub fn judge_and_keep(exercise: Exercise, entrant: Entrant, test: Test, results:
 
     _ = program.outputs.cut_to(kept_output_bytes)
     text = contents(entrant.name, test.name, report.write(exercise, attempts), mark)
-    io.save("{folder}/{test.name}.txt", text)
+    io.save(file(results, entrant, test, "txt"), text)
     mark
   })
 }
