@@ -1,7 +1,9 @@
 # Notes
 
 ## Open questions about the spec
-None.
+- **Is a link an ordinary file, for a test?** Here a link to a file in the tests' folder is, and one
+  that leads out of it is refused. Following it would mean letting the grader read any file, where now
+  it may only read what its command line names.
 
 ## Rules that must always hold
 1. I'm never marked too slow when the two calibrations around my run disagree beyond tolerance.
@@ -22,7 +24,8 @@ None.
 ## Other rules
 - The verdict on a program that crashes inside its limit, or exits with any code but 0, is unable to
   judge. In a class, that's the result `failed`.
-- Output is counted by its file's length, so what a program erases between two looks doesn't count.
+- Output is counted by its file's length, so what a program erases between two looks doesn't count,
+  even for rule 7.
 - Both workloads have to agree, even if the exercise hardly uses one.
 - A computer that's faster than the teacher's gets less than the teacher's limit.
 - A run can pass when its calibrations disagree. The slower one then counts only up to the tolerance
@@ -64,7 +67,7 @@ None.
 - A class's students and tests are listed once, before its results folder is made.
 - Names go into the table and the records byte for byte, even if they aren't UTF-8. A carriage return
   counts as a line break, and so is quoted.
-- A test's file may be a link to another file in the tests' folder. One that leads out of it is refused.
+- Any missing folders above the results folder are made too.
 - A wrong answer's line is found after the empty lines at the end of each side have been dropped.
 - If a test's file can no longer be read when its turn comes, the result is unable to judge.
 - When a record can't be written, that student gets no row. A table that can't be printed stops the

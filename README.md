@@ -68,9 +68,49 @@ charged for what was seen of them. If the dropping is noticed, an `Untimed` line
 they may have used, and it passes only if there's room in the limit for both. Waiting for its
 children avoids that.
 
-`fairlimit` doesn't check the program's answer, and **it isn't a sandbox**: the program has your
+`run` doesn't check the program's answer, and **`fairlimit` isn't a sandbox**: the program has your
 rights, so a hostile one could tamper with the grading. It needs a kernel that has `schedstat` and
 `children` in /proc/PID/task/TID, and about 70 MB of memory.
+
+## Grading a class
+    fairlimit class sort.json --tests tests --students handins --results marks -- python3 {}
+
+A test is `NAME.in`, its input, with `NAME.out`, the right answer. Each file or folder directly inside
+the students' folder is a student, and every `{}` in the command becomes that student's path. Names
+that begin with a dot are ignored, and the rest are taken in byte order. Each student is judged on
+each test, one at a time, as `run` would judge them. Their row of CSV is printed as soon as they're done:
+
+    student,big,small,score
+    ann.py,passed,passed,2
+    bo.py,too slow,wrong answer,0
+    cy.py,unable to judge,passed,
+
+| Result | When |
+|-|-|
+| passed | It was within time, and the last attempt's output matches the answer |
+| wrong answer | It was within time, and the output doesn't match |
+| too slow, stuck waiting | As for `run`, whatever it printed |
+| failed | Inside its limit, it crashed, exited with a code other than 0, or went over an allowance |
+| unable to judge | Anything else, such as a disturbed computer or a program that couldn't be started |
+| not run | The grader was interrupted before the test began |
+
+Outputs match if their lines are the same, byte for byte, after dropping spaces, tabs and carriage
+returns from the end of each line, and then empty lines from the very end. The score counts the tests
+passed. The last two results are undecided: they leave the student's score empty, and make the exit
+code 5 in place of 0.
+
+**Records.** The results folder has to be new. For appeals, it gets `STUDENT/TEST.txt`, which has the
+two names, the whole report, and a last line such as `Result: wrong answer at line 3`. Beside it,
+`TEST.out` and `TEST.err` keep the first 100,000 bytes of the last attempt's output and errors. They're
+only cut once the output has been checked, so that disk needs room for both at the full allowance.
+
+After SIGINT, SIGTERM or SIGHUP, the test under way gets its record, the rest of the table is printed,
+and the grader ends by that signal. Exit code 2 means that the exercise, a folder, a test or the
+command was refused before anything was run, or that a record or the table couldn't be written.
+
+The programs run in your working folder and with your rights, so a hostile one could read the answers
+or change the records. Names go into the table unaltered, and a spreadsheet may take one that begins
+with `=` for a formula.
 
 ## Runaway programs
 A program that goes over an allowance is stopped promptly, with all its children, and its `Ending`
@@ -122,17 +162,27 @@ These are proved, whatever times are measured:
   found that. Either is judged just as a crash is, and so is never within time.
 - However a run ends, each output file that's then measured as too long is cut to the allowance,
   unless the system refuses. None is cut to any other length.
+- In a class, a student passes a test exactly when their last attempt was within time, in the sense
+  above, and the comparison then found no difference from that test's answer. The comparison itself is
+  only tested, and so is that the file which it reads holds just that attempt's output.
+- A result is `failed` exactly when the last attempt crashed, exited with an error or went over an
+  allowance inside its limit. It's too slow or stuck waiting whenever the verdict is.
+- A row's score is empty if any of its results is undecided, and otherwise counts its passes.
+- Each student gets one row, unless the class stops with exit code 2. Each result in it is on the last
+  line of the record that was saved for that student and test, or is `not run` and none was saved.
 
 The proofs stop at the measuring, which is only tested: timing the workloads, reading /proc, adding
 up children's time and RAM, noticing dropped children, telling sleep and untimed work from waiting for
-the machine, watching the right output files, and starting and stopping programs. So are lining up the
-table, joining the paragraphs, the other exit codes, the checks on `--input`, `--output` and
+the machine, watching the right output files, and starting and stopping programs. So are lining up a
+report's table, joining the paragraphs, the other exit codes, the checks on `--input`, `--output` and
 `--errors`, and the exercise file. The ranges of the options and of the file's values are checked
-when they're read.
+when they're read. For a class, finding and ordering the students and tests, the refusals, the words
+for each result, quoting names, cutting the kept output and stopping at a signal are only tested too.
 
 src/read_back.tests works generated reports out again from their text alone. src/watching.tests
-measures generated programs in a simulated /proc. The scripts in test/ try real programs, including
-on a crowded CPU. They need bash, perl with threads, and taskset.
+measures generated programs in a simulated /proc. src/answers.tests checks the comparison against a
+plain version of its rule. The scripts in test/ try real programs, including on a crowded CPU.
+They need bash, perl with threads, and taskset.
 
 Dropped children are found by looking at the program every 10 ms, and every 1 ms once it's known to
 drop them, so the untimed figure is only good to about one look, and only for the CPUs that a look
