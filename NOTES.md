@@ -1,14 +1,16 @@
 # Notes
 
 ## Open questions about the spec
-- **Is a link an ordinary file, for a test?** Here a link to a file in the tests' folder is, and one
-  that leads out of it is refused. Following it would mean letting the grader read any file, where now
-  it may only read what its command line names.
+- **Should resuming give an undecided test a fresh set of attempts?** Here it doesn't, because of
+  rule 3. The attempts in its record stay there, and count against the cap, even those that were
+  interrupted or couldn't start the program. So once they're used up, the test isn't taken up again,
+  and stays `unable to judge` until the teacher removes its record.
 
 ## Rules that must always hold
 1. I'm never marked too slow when the two calibrations around my run disagree beyond tolerance.
 2. A slower calibration never gives me a shorter limit for the same exercise.
 3. My program is never run more often than the exercise allows, and every attempt is in the report.
+   That holds however often a class is resumed, for the attempts that a record has.
 4. Time that I spent waiting for the machine never makes me too slow, or stuck.
 5. I'm never stopped for using the processor while I could still be within time.
 6. Nobody is within time unless their program finished, inside the scaled limit, even counting work
@@ -20,6 +22,9 @@
 9. Nobody passes a test unless one and the same attempt was within time and gave the right answer.
 10. A student with an undecided result never gets a score.
 11. Every result in the table is the one in that student's record for that test.
+12. Resuming never changes a result that was decided.
+13. Resuming a class in which everything is decided runs no program, changes no file, and prints the
+    same table.
 
 ## Other rules
 - The verdict on a program that crashes inside its limit, or exits with any code but 0, is unable to
@@ -53,6 +58,7 @@
 - A program that goes over its allowance for output or RAM is judged as if it had crashed then. Its
   ending names that allowance, however else it ended, and names the output if it went over both.
 - The last attempt decides. A program that fails inside its limit, or can't be started, isn't repeated.
+  But resuming a class tries the second kind again, since its result is undecided.
 - After SIGINT, SIGTERM or SIGHUP, the attempts so far are reported, and the grader ends by that signal.
   The output files are still cut to the allowance.
 - `--input`, `--output` and `--errors` have to be ordinary files, and different from each other. An
@@ -64,11 +70,16 @@
 - `new` never replaces a file. It gives up if no two calibrations in a row agree, out of eight.
 - An exercise file that was made with another version of the workloads is refused.
 - Whatever is in the students' folder without a leading dot is a student, even a broken link.
-- A class's students and tests are listed once, before its results folder is made.
+- A class's students and tests are listed once, before its results folder is made or read.
 - Names go into the table and the records byte for byte, even if they aren't UTF-8. A carriage return
   counts as a line break, and so is quoted.
-- Any missing folders above the results folder are made too.
+- Any missing folders above a new results folder are made too.
 - A wrong answer's line is found after the empty lines at the end of each side have been dropped.
 - If a test's file can no longer be read when its turn comes, the result is unable to judge.
 - When a record can't be written, that student gets no row. A table that can't be printed stops the
   class too, with exit code 2.
+- A result's line is one that the grader could have written, with its line break. So a record that ends
+  in `Result: not run`, or in `Result: wrong answer` with no line number, is refused.
+- A record can't be read if it's a folder, a pipe or a broken link, or if something other than a folder
+  has the student's name in the results folder.
+- Graders take turns with a results folder. One that resumes waits for any that's still at work there.
