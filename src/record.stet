@@ -1,8 +1,10 @@
 // Judges one student on one test, and keeps the record of it for appeals.
+import file_details
 import io
 import system
 import tasks
 import ./answers
+import ./bench { Trouble }
 import ./exercise { Exercise }
 import ./grading
 import ./marks { Mark }
@@ -14,8 +16,15 @@ import ./student { Program, Student }
 
 const kept_output_bytes = 100_000
 
+// What a record says. Each attempt is its paragraph of the report.
+pub data Record { mark: Mark, attempts: List<Text> }
+
 fn file(results: Path, entrant: Entrant, test: Test, extension: Str) -> Path {
   "{results}/{entrant.name}/{test.name}.{extension}"
+}
+
+fn heading(student: Str, test: Str) -> List<u8> {
+  system.raw_name_bytes("Student: {student}\nTest: {test}\n")
 }
 
 fn result_line(mark: Mark) -> Text {
@@ -31,8 +40,38 @@ fn result_line(mark: Mark) -> Text {
 fn contents(student: Str, test: Str, report_text: Str, mark: Mark) -> List<u8> {
   claim result.ends_with(result_line(mark))
 
-  heading = system.raw_name_bytes("Student: {student}\nTest: {test}\n")
-  concat([heading, report_text, result_line(mark)])
+  concat([heading(student, test), report_text, result_line(mark)])
+}
+
+// Returns none unless the last line is just what the grader writes for a result.
+fn final_mark(text: [u8]) -> Mark? {
+  line = (try text.strip_suffix("\n")).split('\n').last() else return none
+  var possible: List<Mark> = [:passed, :too_slow, :stuck_waiting, :failed, :unable_to_judge]
+  if line.strip_prefix("Result: wrong answer at line ")?.to_int() is some(number) and number > 0 {
+    possible.push(:wrong_answer(number))
+  }
+
+  possible.first_where(mark => result_line(mark).bytes == concat([line, "\n"]))
+}
+
+// Returns none only if nothing has the record's name, and nothing is in the way of its folder.
+fn saved_bytes(results: Path, entrant: Entrant, test: Test) -> List<u8>? {
+  path = file(results, entrant, test, "txt")
+  if io.exists(path) { return file_details.open_regular_file(path).read_all() }
+
+  own: Path = "{results}/{entrant.name}"
+  if io.exists(own) and io.stat(own)?.kind != :folder { fail io.error(path, :not_folder) }
+  none
+}
+
+// Returns none if there's no record. Fails if there's one that can't be read, or is damaged.
+pub fn load(results: Path, entrant: Entrant, test: Test) -> Record? {
+  saved = try saved_bytes(results, entrant, test)
+  path = file(results, entrant, test, "txt")
+  rest = saved.strip_prefix(heading(entrant.name, test.name))
+    else fail Trouble { reason: "{path} doesn't begin with the student's and the test's names" }
+  mark = final_mark(rest) else fail Trouble { reason: "{path} doesn't end with a result" }
+  Record { mark, attempts: report.attempts_in(rest.utf8_lossy()) }
 }
 
 // An answer that can no longer be read isn't the student's fault, and doesn't stop the class.

@@ -234,3 +234,17 @@ fn paragraphs(exercise: Exercise, attempts: Attempts) -> List<Text> {
 pub fn write(exercise: Exercise, attempts: Attempts) -> Text {
   paragraphs(exercise, attempts).join("\n\n") + "\n"
 }
+
+// Finds each attempt's paragraph in a report that was written earlier.
+pub fn attempts_in(report: Str) -> List<Text> {
+  var found = List<Text>()
+  for line in report.lines() {
+    if line.starts_with("Attempt ") {
+      found.push(line)
+    } else if line.starts_with(" ") and not found.is_empty() {
+      found[found.size - 1].add("\n{line}")
+    }
+  }
+
+  found
+}

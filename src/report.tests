@@ -132,3 +132,14 @@ test "every attempt is in the report" (exercise: Exercise, first: Trial, others:
   expect headings.size == attempts.size
   for index, heading in headings { expect heading.starts_with("Attempt {index + 1} of") }
 }
+
+test "a report's attempts are found again, whole" (
+  exercise: Exercise,
+  first: Trial,
+  others: List<Trial>,
+) {
+  measured = ([first] + others).map(trial => Attempt.measured(0, trial))
+  attempts = measured + [Attempt.abandoned(bench.interrupted())]
+  expect attempts_in(write(exercise, attempts))
+    == paragraphs(exercise, attempts)[1..attempts.size + 1]
+}
