@@ -26,7 +26,7 @@ fn print(line: [u8]) { tasks.uncanceled(forever, () => io.write_stdout(line)) }
 // Prints the student's row, and returns the results in it.
 fn Class.grade_student(self, student: Entrant) -> List<Mark> {
   // The tests are taken in order. Each result is the one that was recorded, if it was begun.
-  claim before record.judge_and_keep(exercise, entrant, test, results) {
+  claim before record.judge_and_keep(exercise, entrant, test, results, _) {
     done = record.judge_and_keep.calls.size
     done < @tests.size
       and identical(test, @tests[done])

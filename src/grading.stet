@@ -64,21 +64,24 @@ fn attempt(exercise: Exercise) -> Attempt {
 
 pub type Attempts = List<Attempt> where it.size > 0
 
-pub fn grade(exercise: Exercise) -> Attempts {
+// `used` is the number of attempts that were made before, which count against the cap.
+pub fn grade(exercise: Exercise, used: Size = 0) -> Attempts {
+  require used < exercise.max_attempts
+
   // The program runs no more often than the exercise allows, and every attempt is returned.
-  claim Student.run.calls.size <= result.size <= exercise.max_attempts
+  claim Student.run.calls.size <= result.size <= exercise.max_attempts - used
   claim attempt.calls.size == result.size
   claim before attempt(attempted) { attempted == exercise }
   claim every index in 0..result.size { attempt.calls[index].result == result[index] }
 
   // A verdict is never thrown away for another try, and a disturbed run is repeated if it may be.
   claim every earlier in result[..result.size - 1] { earlier.is_worth_repeating(exercise) }
-  claim result.size == exercise.max_attempts
+  claim used + result.size == exercise.max_attempts
     or not result[result.size - 1].is_worth_repeating(exercise)
 
   // The same, by what was measured, and not by the code that decides on a repeat.
   claim every earlier in result[..result.size - 1] { promises.is_doubtful(exercise, earlier) }
-  claim result.size == exercise.max_attempts
+  claim used + result.size == exercise.max_attempts
     or not promises.was_spoiled(exercise, result[result.size - 1])
 
   claim every index in 0..result.size - 1 {
@@ -87,11 +90,11 @@ pub fn grade(exercise: Exercise) -> Attempts {
 
   var attempts = List<Attempt>()
   loop {
-    invariant Student.run.calls.size <= attempts.size < exercise.max_attempts
+    invariant Student.run.calls.size <= attempts.size < exercise.max_attempts - used
 
     latest = attempt(exercise)
     attempts.push(latest)
-    if attempts.size == exercise.max_attempts or not latest.is_worth_repeating(exercise) {
+    if used + attempts.size == exercise.max_attempts or not latest.is_worth_repeating(exercise) {
       return attempts
     }
   }

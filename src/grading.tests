@@ -40,6 +40,14 @@ test "a computer that never settles is given up on at the cap" {
   expect Student.run.calls.size == max_attempts
 }
 
+test "attempts that were made before count against the cap" {
+  Bench.calibrations = [timed(5000, 8000), timed(9000, 8000)]
+  Student.runs = [ran(9000)]
+  (used, left) = each((1, 2), (2, 1))
+  expect grade(sorting(), used).size == left
+  expect Student.run.calls.size == left
+}
+
 test "each attempt keeps to one CPU, and has calibrations and a budget of its own" {
   Bench.calibrations = [
     timed(5000, 8000),

@@ -132,7 +132,7 @@ fn grade_and_report(exercise: Exercise) -> u8 {
 
   // What's printed is the report of all the attempts, and the exit code is for their verdict.
   claim if succeeds {
-    any grading.grade(graded) returned made {
+    any grading.grade(graded, _) returned made {
       decided = grading.final_verdict(exercise, made)
       graded == exercise
         and io.printed() == report.write(exercise, made).bytes

@@ -85,7 +85,16 @@ fn by_answer(output: io.File, answer: Path) -> Mark {
 }
 
 // Fails only if the record can't be written. A test that's interrupted still gets one.
-pub fn judge_and_keep(exercise: Exercise, entrant: Entrant, test: Test, results: Path) -> Mark {
+// `earlier` has the attempts of the record that this one replaces.
+pub fn judge_and_keep(
+  exercise: Exercise,
+  entrant: Entrant,
+  test: Test,
+  results: Path,
+  earlier: [Text] = [],
+) -> Mark {
+  require earlier.size < exercise.max_attempts
+
   // A pass takes a last attempt that was within time, and then a match between its output and the
   // answer. Nothing is run after that check, and a match is never denied its pass.
   claim grading.grade.calls.size <= 1
@@ -93,7 +102,7 @@ pub fn judge_and_keep(exercise: Exercise, entrant: Entrant, test: Test, results:
   claim before answers.first_difference(given, wanted) {
     given.name == file(results, entrant, test, "out").display()
       and wanted.name == test.answer.display()
-      and any grading.grade(graded) returned made {
+      and any grading.grade(graded, _) returned made {
         graded == exercise and promises.is_fair(exercise, made, :within_time)
       }
   }
@@ -104,7 +113,7 @@ pub fn judge_and_keep(exercise: Exercise, entrant: Entrant, test: Test, results:
 
   // If the last attempt wasn't within time, what it printed makes no difference.
   claim if succeeds {
-    every grading.grade(_) returned made {
+    every grading.grade(_, _) returned made {
       if marks.by_ending(exercise, made[made.size - 1]) is some(ended) { result == ended }
     }
   }
@@ -112,10 +121,11 @@ pub fn judge_and_keep(exercise: Exercise, entrant: Entrant, test: Test, results:
   // There's no result until its record has been saved, with the report of all the attempts.
   claim io.save.calls.size <= 1
   claim if succeeds {
-    any grading.grade(_) returned made {
+    any grading.grade(_, _) returned made {
       any io.save(path, saved, _) returned _ {
         path == file(results, entrant, test, "txt")
-          and saved == contents(entrant.name, test.name, report.write(exercise, made), result)
+          and saved
+            == contents(entrant.name, test.name, report.write(exercise, made, earlier), result)
       }
     }
   }
@@ -132,7 +142,7 @@ pub fn judge_and_keep(exercise: Exercise, entrant: Entrant, test: Test, results:
     redirects: Redirects { input: test.input, output, errors },
   }
 
-  attempts = with Student = edit program { grading.grade(exercise) }
+  attempts = with Student = edit program { grading.grade(exercise, earlier.size) }
   tasks.uncanceled(forever, () => {
     mark = marks.by_ending(exercise, attempts[attempts.size - 1]) else {
       printed = program.outputs.opened_as(output) else panic("a program that ran had its output")
@@ -140,7 +150,7 @@ pub fn judge_and_keep(exercise: Exercise, entrant: Entrant, test: Test, results:
     }
 
     _ = program.outputs.cut_to(kept_output_bytes)
-    text = contents(entrant.name, test.name, report.write(exercise, attempts), mark)
+    text = contents(entrant.name, test.name, report.write(exercise, attempts, earlier), mark)
     io.save(file(results, entrant, test, "txt"), text)
     mark
   })

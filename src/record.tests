@@ -13,7 +13,12 @@ with Bench = FakeBench { calibrations: [timed(5000, 8000)] },
 
 // Each attempt lasts a second. The fake program doesn't write to its files, so `act` does that for
 // it, halfway through the first.
-fn sit(answer: Str, processor_ms: Int = 1000, act: fn() fails io.Error) -> Mark {
+fn sit(
+  answer: Str,
+  processor_ms: Int = 1000,
+  earlier: [Text] = [],
+  act: fn() fails io.Error,
+) -> Mark {
   sim.set_max_delay(0ms)
   Fs.write_file("t/a.in", "")
   Fs.write_file("t/a.out", answer)
@@ -29,6 +34,7 @@ fn sit(answer: Str, processor_ms: Int = 1000, act: fn() fails io.Error) -> Mark 
       ann,
       Test { name: "a", input: "t/a.in", answer: "t/a.out" },
       "r",
+      earlier,
     ),
     () => {
       _ = tasks.sleep(500ms)
@@ -55,7 +61,7 @@ test "a record has the names, the whole report and the result" {
 }
 
 test "the right answer doesn't help a program that's too slow" {
-  expect sit("1\n", 2001, () => print("1\n")) == :too_slow
+  expect sit("1\n", 2001, act: () => print("1\n")) == :too_slow
   expect io.read_text("r/ann/a.txt").ends_with("\nVerdict: too slow\nResult: too slow\n")
 }
 
@@ -74,7 +80,7 @@ test "the output is checked in full, and only then cut" {
 test "one attempt's answer and another's time don't add up to a pass" {
   Bench.calibrations = [timed(5000, 8000), timed(9000, 8000), timed(9000, 8000), timed(9000, 8000)]
   is_moved = each(false, true)
-  mark = sit("1\n", 2500, () => {
+  mark = sit("1\n", 2500, act: () => {
     print("1\n")
     if is_moved { io.rename("r/ann/a.out", "moved") }
 
@@ -85,6 +91,21 @@ test "one attempt's answer and another's time don't add up to a pass" {
 
   expect Exec.calls.size == 2
   expect mark == :wrong_answer(1)
+}
+
+test "a record keeps the earlier attempts, and only those that are left are made" {
+  Bench.calibrations = [timed(5000, 8000), timed(9000, 8000)]
+  earlier: List<Text> = ["Attempt 1 of at most 3\n  Abandoned    the grader was interrupted"]
+  expect sit("", 9000, earlier, () => {}) == :unable_to_judge
+  expect Exec.calls.size == 2
+
+  trial = Trial { before: timed(5000, 8000), run: ran(9000), after: timed(9000, 8000) }
+  whole = report.write(sorting(), [
+    :abandoned(bench.interrupted()),
+    :measured(0, trial),
+    :measured(1, trial),
+  ])
+  expect io.read_text("r/ann/a.txt") == "Student: ann\nTest: a\n{whole}Result: unable to judge\n"
 }
 
 test "what's checked is what was printed, and not a file that has taken its name" {

@@ -214,25 +214,31 @@ fn conclusion(exercise: Exercise, attempts: Attempts) -> Text {
   "Verdict: {grading.final_verdict(exercise, attempts).words}"
 }
 
-fn paragraphs(exercise: Exercise, attempts: Attempts) -> List<Text> {
+fn paragraphs(exercise: Exercise, attempts: Attempts, earlier: [Text] = []) -> List<Text> {
   // Every attempt has a paragraph, in order, between the terms and the verdict.
-  claim result.size == attempts.size + 2
+  claim result.size == earlier.size + attempts.size + 2
   claim result[0] == report_spec.terms(exercise)
+  claim every index in 0..earlier.size { result[index + 1] == earlier[index] }
   claim every index in 0..attempts.size {
-    result[index + 1] == describe_attempt(exercise, index + 1, attempts[index])
+    number = earlier.size + index + 1
+    result[number] == describe_attempt(exercise, number, attempts[index])
   }
 
-  claim result[attempts.size + 1] == conclusion(exercise, attempts)
+  claim result[earlier.size + attempts.size + 1] == conclusion(exercise, attempts)
 
   var written: List<Text> = [terms(exercise)]
-  for index, attempt in attempts { written.push(describe_attempt(exercise, index + 1, attempt)) }
+  written.extend(earlier)
+  for index, attempt in attempts {
+    written.push(describe_attempt(exercise, earlier.size + index + 1, attempt))
+  }
 
   written.push(conclusion(exercise, attempts))
   written
 }
 
-pub fn write(exercise: Exercise, attempts: Attempts) -> Text {
-  paragraphs(exercise, attempts).join("\n\n") + "\n"
+// `earlier` has the paragraphs of the attempts that these carry on from.
+pub fn write(exercise: Exercise, attempts: Attempts, earlier: [Text] = []) -> Text {
+  paragraphs(exercise, attempts, earlier).join("\n\n") + "\n"
 }
 
 // Finds each attempt's paragraph in a report that was written earlier.

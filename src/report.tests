@@ -133,6 +133,17 @@ test "every attempt is in the report" (exercise: Exercise, first: Trial, others:
   for index, heading in headings { expect heading.starts_with("Attempt {index + 1} of") }
 }
 
+test "a report that carries on from another reads as if it had been written at once" {
+  attempts = [
+    on_teachers_computer(ran(2100, 900)),
+    :abandoned(bench.interrupted()),
+    on_teachers_computer(ran(1000)),
+  ]
+  made = each(1, 2)
+  earlier = attempts_in(write(sorting(), attempts[..made]))
+  expect write(sorting(), attempts[made..], earlier) == write(sorting(), attempts)
+}
+
 test "a report's attempts are found again, whole" (
   exercise: Exercise,
   first: Trial,
