@@ -2,18 +2,41 @@
 import file_details
 import io
 import tasks
+import ./bench { Trouble }
 import ./exercise { Exercise }
 import ./gradebook
 import ./marks { Mark }
 import ./record
 import ./roster { Entrant, Test }
 
-pub data Class { exercise: Exercise, students: List<Entrant>, tests: List<Test>, results: Path }
+pub data Class {
+  exercise: Exercise,
+  students: List<Entrant>,
+  tests: List<Test>,
+  results: Path,
+  is_resumed: Bool = false,
+}
 
 // Fails if the name is taken, so that earlier records are never mixed with these or written over.
-pub fn make_results_folder(results: Path) {
+fn make_results_folder(results: Path) {
   file_details.make_folder(results, 0o777) catch io.Error { reason: :missing, .. } {
     io.make_folders(results)
+  }
+}
+
+// Makes a new results folder, or checks one that's resumed, so that it's refused before any run.
+pub fn Class.open_results(self) {
+  if not @is_resumed {
+    make_results_folder(@results)
+    return
+  }
+
+  if io.stat(@results)?.kind != :folder {
+    fail Trouble { reason: "there's no results folder {@results} to resume" }
+  }
+
+  for student in @students {
+    for test in @tests { _ = record.load(@results, student, test) }
   }
 }
 
@@ -23,36 +46,43 @@ fn is_interrupted() -> Bool { tasks.sleep(1ms) != :woke }
 // The rest of the table is printed even after a signal.
 fn print(line: [u8]) { tasks.uncanceled(forever, () => io.write_stdout(line)) }
 
+// Returns the recorded result if it stands, and otherwise judges the test, unless it's too late.
+fn Class.take_up(self, student: Entrant, test: Test) -> Mark {
+  kept = if @is_resumed {
+    tasks.uncanceled(forever, () => record.load(@results, student, test))
+  } else {
+    none
+  }
+
+  if kept is some(found) and not found.is_open(@exercise) { return found.mark }
+  if is_interrupted() { return kept?.mark else :not_run }
+
+  if @is_resumed { record.discard_outputs(@results, student, test) }
+  record.judge_and_keep(@exercise, student, test, @results, kept?.attempts else [])
+}
+
 // Prints the student's row, and returns the results in it.
 fn Class.grade_student(self, student: Entrant) -> List<Mark> {
-  // The tests are taken in order. Each result is the one that was recorded, if it was begun.
-  claim before record.judge_and_keep(exercise, entrant, test, results, _) {
-    done = record.judge_and_keep.calls.size
+  // The tests are taken in order, and each result is the one that its test came to.
+  claim before Class.take_up(class, entrant, test) {
+    done = Class.take_up.calls.size
     done < @tests.size
       and identical(test, @tests[done])
-      and (exercise, entrant, results) == (@exercise, student, @results)
+      and identical(class, self)
+      and entrant == student
   }
 
   claim if succeeds {
-    recorded = record.judge_and_keep.calls
-    result.size == @tests.size and every index in 0..result.size {
-      if index < recorded.size {
-        recorded[index].result == result[index]
-      } else {
-        result[index] == :not_run
-      }
-    }
+    result.size == @tests.size
+      and Class.take_up.calls.size == @tests.size
+      and every index in 0..result.size { Class.take_up.calls[index].result == result[index] }
   }
 
   claim if succeeds { io.printed() == gradebook.row(student.name, result) }
 
   var earned = List<Mark>()
-  for test in @tests {
-    if is_interrupted() { break }
-    earned.push(record.judge_and_keep(@exercise, student, test, @results))
-  }
+  for test in @tests { earned.push(@take_up(student, test)) }
 
-  earned.grow_to(@tests.size, :not_run)
   print(gradebook.row(student.name, earned))
   earned
 }

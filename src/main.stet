@@ -48,7 +48,8 @@ data Streams {
 data Folders {
   tests: cli.File,     // holds each test's NAME.in and NAME.out
   students: cli.File,  // holds a file or a folder for each student
-  results: cli.File,   // a new folder, for the records
+  results: cli.File,   // holds the records, and has to be new unless the class is resumed
+  resume: Bool,        // keep the results that were decided there, and grade the rest
 }
 
 Command is cli.Cli
@@ -120,7 +121,7 @@ fn grade(file: Path, words: Words, streams: Streams) -> u8 {
 }
 
 // A signal cancels the work, and the grader ends by that signal once the work has been reported.
-fn until_interrupted(work: fn() -> u8 fails io.Error) -> u8 {
+fn until_interrupted(work: fn() -> u8 fails io.Error | Trouble) -> u8 {
   (exit_code, received) = sockets.until_signal([:int, :term, :hup], time_to_report, work)
   if received is some(signal) { Signals.exit_with_signal(signal) }
   exit_code
@@ -157,9 +158,10 @@ fn grade_class(file: Path, words: Words, folders: Folders) -> u8 {
     tests: roster.tests(folders.tests.path()),
     students: roster.students(folders.students.path(), words.map(word => "{word.text()}")),
     results: folders.results.path(),
+    is_resumed: folders.resume,
   }
 
-  class.make_results_folder(whole_class.results)
+  whole_class.open_results()
   until_interrupted(() => if whole_class.grade() { 0 } else { exit_code_for(:unable_to_judge) })
 }
 

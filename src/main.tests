@@ -174,3 +174,35 @@ test "a test has to be two readable ordinary files" with scenarios {
     expect_refused(`e.json --tests t --students s --results r -- sh {}`, culprit)
   })
 }
+
+test "a class that can't be resumed is refused, and nothing is changed" with scenarios {
+  (options, culprit) = each(
+    ("--tests t --students s --results missing", "missing"),
+    ("--tests t --students s --results e.json", "e.json"),
+    ("--tests t --students s --results cut", "cut/bo/a.txt"),
+    ("--tests t --students s --results copied", "copied/bo/a.txt"),
+    ("--tests t --students s --results locked", "locked/bo/a.txt"),
+    ("--tests s --students s --results marks", "no tests in s"),
+    ("--tests t --students gone --results marks", "gone"),
+  )
+  with_tool(() => {
+    write_class()
+    for path in ["s/bo", "cut/ann/a.out", "marks/keep"] { write_file(path, "kept") }
+    write_file("cut/bo/a.txt", "Student: bo\nTest: a\n")
+    write_file("copied/bo/a.txt", "Student: ann\nTest: a\nResult: passed\n")
+    write_file("locked/bo/a.txt", "Student: bo\nTest: a\nResult: passed\n")
+    var before = Map<Text, List<u8>>()
+    scenarios.main_host().edit_disk(disk => {
+      disk.denied = ["locked/bo/a.txt"]
+      before = disk.files
+    })
+
+    result = run_command("class e.json {options} --resume -- sh \{}")
+    expect result is CommandResult { exit_code: 2, stdout: "", .. }
+    expect result.stderr.contains(culprit)
+    scenarios.main_host().edit_disk(disk => {
+      expect disk.files == before
+      expect not disk.is_folder("missing") and not disk.is_folder("copied/ann")
+    })
+  })
+}

@@ -19,6 +19,11 @@ const kept_output_bytes = 100_000
 // What a record says. Each attempt is its paragraph of the report.
 pub data Record { mark: Mark, attempts: List<Text> }
 
+// An undecided test is taken up again only while the exercise allows another attempt.
+pub fn Record.is_open(self, exercise: Exercise) -> Bool {
+  @mark == :unable_to_judge and @attempts.size < exercise.max_attempts
+}
+
 fn file(results: Path, entrant: Entrant, test: Test, extension: Str) -> Path {
   "{results}/{entrant.name}/{test.name}.{extension}"
 }
@@ -72,6 +77,14 @@ pub fn load(results: Path, entrant: Entrant, test: Test) -> Record? {
     else fail Trouble { reason: "{path} doesn't begin with the student's and the test's names" }
   mark = final_mark(rest) else fail Trouble { reason: "{path} doesn't end with a result" }
   Record { mark, attempts: report.attempts_in(rest.utf8_lossy()) }
+}
+
+// They're removed and not emptied, since an earlier program may have linked one to another file.
+pub fn discard_outputs(results: Path, entrant: Entrant, test: Test) {
+  tasks.uncanceled(forever, () => {
+    io.remove(file(results, entrant, test, "out"), durable: false)
+    io.remove(file(results, entrant, test, "err"), durable: false)
+  })
 }
 
 // An answer that can no longer be read isn't the student's fault, and doesn't stop the class.

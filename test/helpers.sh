@@ -53,11 +53,17 @@ graded() {
   file=$2
   shift 2
   code=0
-  "$PROGRAM" class "$file" --tests t --students s --results r -- "$@" > report 2> complaints ||
-    code=$?
+  "$PROGRAM" class "$file" --tests t --students s --results r ${options:-} -- "$@" > report \
+    2> complaints || code=$?
   [ ! -s complaints ] || fail "$*: the grader complained: $(cat complaints)"
   [ "$code" = "$expected" ] || fail "$*: exited with $code, expected $expected"
 }
+
+# resumes CODE EXERCISE WORD... is like graded, for the class that's in ./r already.
+resumes() (
+  options=--resume
+  graded "$@"
+)
 
 # recorded STUDENT TEST VERDICT RESULT
 recorded() {

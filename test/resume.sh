@@ -1,0 +1,108 @@
+#!/bin/sh
+# Picks classes of real programs up where they left off.
+set -eu
+. "$(dirname "$0")/helpers.sh"
+
+exercise e.json --limit 5s
+exercise tight.json --limit 400ms --wait 300ms
+
+# state PATH... prints what would show that one had been written to or replaced.
+state() {
+  stat -c '%n %i %y %z' "$@"
+  for path in "$@"; do [ -d "$path" ] || cksum "$path"; done
+}
+
+# refused CULPRIT OPTION...
+refused() {
+  culprit=$1
+  shift
+  code=0
+  "$PROGRAM" class e.json --tests t --students s "$@" -- sh {} > report 2> complaints || code=$?
+  [ "$code" = 2 ] && [ ! -s report ] && grep -q "$culprit" complaints ||
+    fail "$*: exited with $code: $(cat complaints)"
+}
+
+add='read a b; echo $((a + b))'
+new_class
+echo "3 5" > t/a.in; echo 8 > t/a.out
+echo "$add" > s/ann
+echo 'read a b; echo $((a * b))' > s/bo
+echo 'exit 1' > s/cy
+graded 0 e.json sh {}
+table_is student,a,score ann,passed,1 "bo,wrong answer,0" cy,failed,0
+first=$(echo r/*/*)
+state $first > first_state
+
+# A late student is graded, and the others' results stand although their programs have changed.
+mv s early
+mkdir s
+echo "$add" | tee s/al s/bo > s/cy
+echo 'exit 1' > s/ann
+resumes 0 e.json sh {}
+table_is student,a,score al,passed,1 ann,passed,1 "bo,wrong answer,0" cy,failed,0
+recorded al a "within time" passed
+
+# A new test is taken by everyone.
+echo "1 6" > t/b.in; echo 7 > t/b.out
+resumes 0 e.json sh {}
+table_is student,a,b,score al,passed,passed,2 ann,passed,failed,1 "bo,wrong answer,passed,1" \
+  cy,failed,passed,1
+
+# What's no longer listed is ignored, even if it's damaged. With nothing open, nothing happens.
+rm -r s t/b.*
+mv early s
+echo damaged | tee r/al/a.txt > r/ann/b.txt
+state r r/* r/*/* > whole_state
+resumes 0 e.json touch ran {}
+table_is student,a,score ann,passed,1 "bo,wrong answer,0" cy,failed,0
+[ ! -e ran ] || fail "a program was run"
+refused exists --results r
+state r r/* r/*/* | cmp - whole_state
+state $first | cmp - first_state
+
+# A refusal comes before anything is made or run, and a pipe doesn't hold it up.
+refused marks --results marks --resume
+[ ! -e marks ]
+rm -r r/ann
+printf 'Student: bo\nTest: a\n' > r/bo/a.txt
+refused r/bo/a.txt --results r --resume
+rm r/bo/a.txt
+mkfifo r/bo/a.txt
+refused r/bo/a.txt --results r --resume
+[ ! -e r/ann ]
+
+# Output files with no record are replaced, and what they're linked to is left alone.
+rm r/bo/* r/cy/a.txt
+ln t/a.out r/bo/a.out
+ln -s ../../t/a.in r/bo/a.err
+echo 8 > r/cy/a.out
+echo true > s/cy
+resumes 0 e.json sh {}
+table_is student,a,score ann,passed,1 "bo,wrong answer,0" "cy,wrong answer,0"
+[ "$(echo $(cat t/a.in t/a.out r/bo/a.out r/bo/a.err r/cy/a.out))" = "3 5 8 15" ]
+
+# Too slow and stuck waiting are decided too, until the teacher removes the record.
+new_class
+for name in x y; do : > "t/$name.in"; echo yes > "t/$name.out"; done
+echo 'exec sleep 30' > s/nap
+echo 'while :; do :; done' > s/spin
+graded 0 tight.json sh {}
+table_is student,x,y,score "nap,stuck waiting,stuck waiting,0" "spin,too slow,too slow,0"
+echo 'echo yes' | tee s/nap > s/spin
+rm r/spin/y.txt r/spin/y.out r/spin/y.err
+resumes 0 tight.json sh {}
+table_is student,x,y,score "nap,stuck waiting,stuck waiting,0" "spin,too slow,passed,1"
+
+# An undecided test is taken up again, and its record keeps the earlier attempt.
+new_class
+touch t/t.in t/t.out
+latin=$(printf 'Jos\351')
+mkdir "s/$latin" s/ann
+graded 5 e.json {}/main
+printf '#!/bin/sh\n' > s/ann/main
+chmod +x s/ann/main
+resumes 5 e.json {}/main
+table_is student,t,score "$latin,unable to judge," ann,passed,1
+recorded ann t "within time" passed
+[ "$(echo $(grep -o -e '^Attempt [0-9]*' -e Abandoned r/ann/t.txt))" = \
+  "Attempt 1 Abandoned Attempt 2" ] || fail "expected both attempts: $(cat r/ann/t.txt)"
