@@ -27,6 +27,31 @@ fn small_class() -> Class {
   }
 }
 
+fn resumed(class: Class) -> Class { Class { ..class, is_resumed: true } }
+
+// Leaves a record whose attempts were all interrupted, whatever its result.
+fn plant(student: Str, test: Str, result: Str, attempts: Int = 1) {
+  var text = "Student: {student}\nTest: {test}\n"
+  for number in 1..=attempts {
+    text.add("Attempt {number} of at most 3\n  Abandoned    the grader was interrupted\n\n")
+  }
+
+  Fs.write_file("r/{student}/{test}.txt", "{text}Result: {result}\n")
+  for kind in ["out", "err"] { Fs.write_file("r/{student}/{test}.{kind}", "old") }
+}
+
+fn files_in(prefix: Str) -> List<(Text, List<u8>)> {
+  Fs.files.map((path, bytes) => (path, bytes)).filter(file => file.0.starts_with(prefix)).sorted()
+}
+
+fn ends_as(record: Str, result: Str) -> Bool {
+  Fs.files.get("r/{record}.txt") is some(text) and text.ends_with("\nResult: {result}\n")
+}
+
+fn grade_until(class: Class, signal_at: Duration) -> Bool {
+  tasks.cancel_when(() => class.grade(), () => { _ = tasks.sleep(signal_at) })
+}
+
 fn printed_rows() -> List<Text> {
   Stdout.write_unbuffered.calls.map(call => call.args.data.utf8_lossy())
 }
@@ -42,7 +67,7 @@ test "an interruption abandons the test that's under way, and no other is begun"
   )
   sim.set_max_delay(0ms)
   class = small_class()
-  is_decided = tasks.cancel_when(() => class.grade(), () => { _ = tasks.sleep(after) })
+  is_decided = grade_until(class, after)
   expect printed_rows() == ["student,x,y,score\n", "ann,{ann}\n", "bo,{bo}\n"]
   expect is_decided == (after == 1h)
   expect Exec.calls.size == runs
@@ -52,10 +77,13 @@ test "an interruption abandons the test that's under way, and no other is begun"
 test "whatever fails, each result that's printed is the one in its record" {
   class = small_class()
   simulate(() => {
-    signal_at = 1ms * Sim.below(200)
-    _ = tasks.cancel_when(() => class.grade(), () => { _ = tasks.sleep(signal_at) }) catch _ {}
+    _ = grade_until(class, 1ms * Sim.below(200)) catch _ {}
   })
 
+  expect_rows_recorded()
+}
+
+fn expect_rows_recorded() {
   for row in printed_rows().filter(line => not line.starts_with("student")) {
     [student, x, y, _] = row.split(',').list() else panic("a row has four cells")
     for (test, words) in [("x", x), ("y", y)] {
@@ -65,4 +93,82 @@ test "whatever fails, each result that's printed is the one in its record" {
       if kept is some(text) { expect text.ends_with("\nResult: {words}{place}\n") }
     }
   }
+}
+
+test "whatever fails in a resumed class, decided results stand, and the rows are the recorded ones" {
+  class = resumed(small_class())
+  plant("ann", "x", "unable to judge")
+  plant("bo", "x", "passed")
+  Fs.write_file("r/ann/y.out", "yes")
+  decided = files_in("r/bo/x")
+  simulate(() => {
+    _ = grade_until(class, 1ms * Sim.below(200)) catch _ {}
+  })
+
+  expect_rows_recorded()
+  expect files_in("r/bo/x") == decided
+  expect io.read_text("r/ann/x.txt").contains("Attempt 1 of at most 3\n  Abandoned")
+
+  // What it left can always be finished. A fault may have crashed a program, and that stands too.
+  x = if ends_as("ann/x", "failed") { "failed" } else { "passed" }
+  y = if ends_as("ann/y", "failed") { "failed" } else { "wrong answer" }
+  class.open_results()
+  expect class.grade()
+  expect printed_rows().last_items(2)
+    == ["ann,{x},{y},{if x == "passed" { 1 } else { 0 }}\n", "bo,passed,failed,1\n"]
+}
+
+test "after an interruption, only tests that have no record are not run" {
+  (after, runs, ann) = each(
+    (0ms, 0, "not run,not run,"),
+    (10ms, 1, "unable to judge,not run,"),
+    (30ms, 2, "passed,unable to judge,"),
+  )
+  sim.set_max_delay(0ms)
+  class = resumed(small_class())
+  plant("bo", "x", "unable to judge")
+  plant("bo", "y", "too slow")
+  kept = files_in("r/bo")
+  expect not grade_until(class, after)
+  expect printed_rows() == ["student,x,y,score\n", "ann,{ann}\n", "bo,unable to judge,too slow,\n"]
+  expect Exec.calls.size == runs
+  expect files_in("r/bo") == kept
+}
+
+test "an undecided test is taken up only while it has an attempt left" {
+  class = resumed(small_class())
+  used = each(0, 1, 2, 3, 4)
+  plant("ann", "x", "unable to judge", used)
+  kept = files_in("r/ann/x")
+  expect class.grade() == (used < 3)
+  if used < 3 {
+    expect printed_rows()[1] == "ann,passed,wrong answer,1\n"
+    expect io.read_text("r/ann/x.txt").count("\nAttempt ") == used + 1
+    expect io.read_text("r/ann/x.out") == ""
+  } else {
+    expect printed_rows()[1] == "ann,unable to judge,wrong answer,\n"
+    expect files_in("r/ann/x") == kept
+  }
+}
+
+test "however often it's resumed, a program's runs are capped, and each is in its record" {
+  sim.set_max_delay(0ms)
+  whole = small_class()
+  class = Class { ..whole, students: whole.students[..1], tests: whole.tests[..1] }
+  for sitting in 1..=5 {
+    expect not grade_until(Class { ..class, is_resumed: sitting > 1 }, 10ms)
+    expect Exec.calls.size == min(sitting, 3)
+    expect io.read_text("r/ann/x.txt").count("\nAttempt ") == Exec.calls.size
+  }
+}
+
+test "resuming a class that's decided runs nothing, changes nothing and prints the same table" {
+  class = small_class()
+  expect class.grade()
+  (table, files) = (printed_rows(), files_in(""))
+  resumed(class).open_results()
+  expect grade_until(resumed(class), each(0ms, 1h))
+  expect printed_rows() == table + table
+  expect Exec.calls.size == 4
+  expect files_in("") == files
 }

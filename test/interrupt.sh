@@ -92,3 +92,22 @@ for signal in INT:130 TERM:143 HUP:129; do
   [ "$(grep -c '^Attempt' r/b/x.txt) $(cat r/b/x.out)" = "1 begun" ] || fail "expected one attempt"
   [ "$(echo r/* r/b/*)" = "r/a r/b r/b/x.err r/b/x.out r/b/x.txt" ] || fail "too many records"
 done
+
+# A resumed class shows the recorded results after a signal too, and can then be finished.
+rm child
+echo 'echo yes' > s/0
+mkdir r/c
+printf 'Student: c\nTest: y\nResult: failed\n' > r/c/y.txt
+"$PROGRAM" class sort.json --tests t --students s --results r --resume -- sh {} > report &
+grader=$!
+eventually test -s child
+kill -TERM "$grader"
+code=0
+wait "$grader" || code=$?
+[ "$code" = 143 ] || fail "the resumed class gave exit code $code"
+table_is student,x,y,score 0,passed,passed,2 a,passed,passed,2 "b,unable to judge,not run," \
+  "c,not run,failed,"
+echo 'echo yes' > s/b
+resumes 0 sort.json sh {}
+table_is student,x,y,score 0,passed,passed,2 a,passed,passed,2 b,passed,passed,2 c,passed,failed,1
+[ "$(grep -c '^Attempt' r/b/x.txt) $(cat r/b/x.out)" = "3 yes" ] || fail "expected three attempts"
