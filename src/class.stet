@@ -25,19 +25,24 @@ fn make_results_folder(results: Path) {
 }
 
 // Makes a new results folder, or checks one that's resumed, so that it's refused before any run.
-pub fn Class.open_results(self) {
+//
+// Hold the lock while grading. Otherwise two graders could both find a test open, and the later one
+// would write over what the other had decided.
+pub fn Class.open_results(self) -> io.Lock {
   if not @is_resumed {
     make_results_folder(@results)
-    return
-  }
-
-  if io.stat(@results)?.kind != :folder {
+  } else if io.stat(@results)?.kind != :folder {
     fail Trouble { reason: "there's no results folder {@results} to resume" }
   }
 
-  for student in @students {
-    for test in @tests { _ = record.load(@results, student, test) }
+  lock = io.lock("{@results}/")
+  if @is_resumed {
+    for student in @students {
+      for test in @tests { _ = record.load(@results, student, test) }
+    }
   }
+
+  lock
 }
 
 // A signal only arrives during a wait, so this waits for one that came since the last.

@@ -112,7 +112,7 @@ test "whatever fails in a resumed class, decided results stand, and the rows are
   // What it left can always be finished. A fault may have crashed a program, and that stands too.
   x = if ends_as("ann/x", "failed") { "failed" } else { "passed" }
   y = if ends_as("ann/y", "failed") { "failed" } else { "wrong answer" }
-  class.open_results()
+  _lock = class.open_results()
   expect class.grade()
   expect printed_rows().last_items(2)
     == ["ann,{x},{y},{if x == "passed" { 1 } else { 0 }}\n", "bo,passed,failed,1\n"]
@@ -166,7 +166,7 @@ test "resuming a class that's decided runs nothing, changes nothing and prints t
   class = small_class()
   expect class.grade()
   (table, files) = (printed_rows(), files_in(""))
-  resumed(class).open_results()
+  _lock = resumed(class).open_results()
   expect grade_until(resumed(class), each(0ms, 1h))
   expect printed_rows() == table + table
   expect Exec.calls.size == 4

@@ -161,7 +161,7 @@ fn grade_class(file: Path, words: Words, folders: Folders) -> u8 {
     is_resumed: folders.resume,
   }
 
-  whole_class.open_results()
+  _lock = whole_class.open_results()
   until_interrupted(() => if whole_class.grade() { 0 } else { exit_code_for(:unable_to_judge) })
 }
 

@@ -12,6 +12,15 @@ fail() {
   exit 1
 }
 
+# Waits for up to 30 s until a command succeeds.
+eventually() {
+  for _ in $(seq 300); do
+    if "$@"; then return; fi
+    sleep 0.1
+  done
+  fail "this never came true: $*"
+}
+
 # judged CODE VERDICT ARGUMENT... leaves the report in ./report. That has to be all that's printed.
 judged() {
   expected="$1 Verdict: $2"

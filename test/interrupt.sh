@@ -5,15 +5,6 @@ set -eu
 
 exercise sort.json --limit 10s --wait 60s --max-output 1 --max-ram 50
 
-# Waits for up to 30 s until a command succeeds.
-eventually() {
-  for _ in $(seq 300); do
-    if "$@"; then return; fi
-    sleep 0.1
-  done
-  fail "this never came true: $*"
-}
-
 # interrupt SIGNAL CODE
 interrupt() {
   rm -f child

@@ -106,3 +106,22 @@ table_is student,t,score "$latin,unable to judge," ann,passed,1
 recorded ann t "within time" passed
 [ "$(echo $(grep -o -e '^Attempt [0-9]*' -e Abandoned r/ann/t.txt))" = \
   "Attempt 1 Abandoned Attempt 2" ] || fail "expected both attempts: $(cat r/ann/t.txt)"
+
+# Graders that resume while another is at work wait their turn, so each program is run just once.
+new_class
+touch t/t.in t/t.out
+for name in a b c; do echo "echo $name >> runs; sleep 0.5" > "s/$name"; done
+"$PROGRAM" class e.json --tests t --students s --results r -- sh {} > table0 &
+graders=$!
+eventually test -s runs
+echo 'echo d >> runs; sleep 0.5' > s/d
+for grader in 1 2 3; do
+  "$PROGRAM" class e.json --tests t --students s --results r --resume -- sh {} > "table$grader" &
+  graders="$graders $!"
+done
+for grader in $graders; do wait "$grader"; done
+[ "$(echo $(cat runs))" = "a b c d" ] || fail "these were run: $(cat runs)"
+for grader in 1 2 3; do
+  mv "table$grader" report
+  table_is student,t,score a,passed,1 b,passed,1 c,passed,1 d,passed,1
+done
