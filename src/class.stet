@@ -29,6 +29,9 @@ fn make_results_folder(results: Path) {
 // Hold the lock while grading. Otherwise two graders could both find a test open, and the later one
 // would write over what the other had decided.
 pub fn Class.open_results(self) -> io.Lock {
+  claim never uses files except [files.read, make_results_folder, io.lock]
+  claim if @is_resumed { make_results_folder never called }
+
   if not @is_resumed {
     make_results_folder(@results)
   } else if io.stat(@results)?.kind != :folder {
@@ -53,6 +56,56 @@ fn print(line: [u8]) { tasks.uncanceled(forever, () => io.write_stdout(line)) }
 
 // Returns the recorded result if it stands, and otherwise judges the test, unless it's too late.
 fn Class.take_up(self, student: Entrant, test: Test) -> Mark {
+  claim record.load.calls.size == if @is_resumed { 1 } else { 0 }
+  claim before record.load(results, entrant, loaded) {
+    (results, entrant) == (@results, student) and identical(loaded, test)
+  }
+
+  // A result that was decided stands. Nothing is run for it, and no file is changed.
+  claim never uses files except [record.load, record.discard_outputs, record.judge_and_keep]
+  claim never uses programs except [record.judge_and_keep]
+  claim every record.load(_, _, _) returned kept {
+    if kept is some(found) and found.mark != :unable_to_judge {
+      succeeds
+        and result == found.mark
+        and record.discard_outputs never called
+        and record.judge_and_keep never called
+    }
+  }
+
+  claim before record.discard_outputs(results, entrant, discarded) {
+    (results, entrant) == (@results, student) and identical(discarded, test)
+  }
+
+  // A test carries on from all the attempts in its record, and only if another is allowed.
+  claim record.judge_and_keep.calls.size <= 1
+  claim before record.judge_and_keep(exercise, entrant, judged, results, earlier) {
+    (exercise, entrant, results) == (@exercise, student, @results)
+      and identical(judged, test)
+      and earlier.size < @exercise.max_attempts
+      and every record.load(_, _, _) returned kept {
+        if kept is some(found) { earlier == found.attempts } else { earlier.is_empty() }
+      }
+  }
+
+  // The result is the one that was just recorded, or else the one in the old record, if any.
+  claim if succeeds and record.judge_and_keep called { record.judge_and_keep returned (result) }
+  claim if succeeds and record.judge_and_keep never called {
+    if @is_resumed {
+      any record.load(_, _, _) returned kept { result == (kept?.mark else :not_run) }
+    } else {
+      result == :not_run
+    }
+  }
+
+  // Only an interruption, or the cap on attempts, leaves an undecided test as it was.
+  claim if succeeds and record.judge_and_keep never called {
+    is_interrupted returned true or any record.load(_, _, _) returned kept {
+      kept is some(found)
+        and (found.mark != :unable_to_judge or found.attempts.size >= @exercise.max_attempts)
+    }
+  }
+
   kept = if @is_resumed {
     tasks.uncanceled(forever, () => record.load(@results, student, test))
   } else {

@@ -50,13 +50,16 @@ fn contents(student: Str, test: Str, report_text: Str, mark: Mark) -> List<u8> {
 
 // Returns none unless the last line is just what the grader writes for a result.
 fn final_mark(text: [u8]) -> Mark? {
-  line = (try text.strip_suffix("\n")).split('\n').last() else return none
+  claim if result is some(mark) { mark != :not_run and text.ends_with(result_line(mark)) }
+
+  (first_lines, last) = (try text.strip_suffix("\n")).cut_last('\n')
+  line = last else first_lines
   var possible: List<Mark> = [:passed, :too_slow, :stuck_waiting, :failed, :unable_to_judge]
   if line.strip_prefix("Result: wrong answer at line ")?.to_int() is some(number) and number > 0 {
     possible.push(:wrong_answer(number))
   }
 
-  possible.first_where(mark => result_line(mark).bytes == concat([line, "\n"]))
+  possible.first_where(mark => result_line(mark).bytes == text[text.size - line.size - 1..])
 }
 
 // Returns none only if nothing has the record's name, and nothing is in the way of its folder.
@@ -71,6 +74,22 @@ fn saved_bytes(results: Path, entrant: Entrant, test: Test) -> List<u8>? {
 
 // Returns none if there's no record. Fails if there's one that can't be read, or is damaged.
 pub fn load(results: Path, entrant: Entrant, test: Test) -> Record? {
+  claim never uses files except [files.read]
+
+  // The result is the one that the file ends with, and the file begins with these two names.
+  claim if succeeds {
+    any saved_bytes(folder, whose, which) returned bytes {
+      (folder, whose) == (results, entrant)
+        and identical(which, test)
+        and (bytes is none) == (result is none)
+        and if bytes is some(text) and result is some(found) {
+          text.starts_with(heading(entrant.name, test.name))
+            and text.ends_with(result_line(found.mark))
+            and found.mark != :not_run
+        }
+    }
+  }
+
   saved = try saved_bytes(results, entrant, test)
   path = file(results, entrant, test, "txt")
   rest = saved.strip_prefix(heading(entrant.name, test.name))
@@ -122,6 +141,11 @@ pub fn judge_and_keep(
 
   claim if succeeds {
     (result == :passed) == (answers.first_difference returned none)
+  }
+
+  // The earlier attempts count against the cap.
+  claim every grading.grade(_, _) returned made {
+    earlier.size + made.size <= exercise.max_attempts
   }
 
   // If the last attempt wasn't within time, what it printed makes no difference.
