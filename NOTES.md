@@ -83,3 +83,6 @@
 - A record can't be read if it's a folder, a pipe or a broken link, or if something other than a folder
   has the student's name in the results folder.
 - Graders take turns with a results folder. One that resumes waits for any that's still at work there.
+  A signal during that wait, or while the records are first checked, ends it with no table.
+- The attempts at a test that's under way when the grader is killed outright never reach a record, so
+  resuming doesn't count them.

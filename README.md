@@ -75,10 +75,11 @@ rights, so a hostile one could tamper with the grading. It needs a kernel that h
 ## Grading a class
     fairlimit class sort.json --tests tests --students handins --results marks -- python3 {}
 
-A test is `NAME.in`, its input, with `NAME.out`, the right answer. Each file or folder directly inside
-the students' folder is a student, and every `{}` in the command becomes that student's path. Names
-that begin with a dot are ignored, and the rest are taken in byte order. Each student is judged on
-each test, one at a time, as `run` would judge them. Their row of CSV is printed as soon as they're done:
+A test is `NAME.in`, its input, with `NAME.out`, the right answer. A test's file that links out of the
+tests' folder is refused. Each file or folder directly inside the students' folder is a student, and
+every `{}` in the command becomes that student's path. Names that begin with a dot are ignored, and the
+rest are taken in byte order. Each student is judged on each test, one at a time, as `run` would judge
+them. Their row of CSV is printed as soon as they're done:
 
     student,big,small,score
     ann.py,passed,passed,2
@@ -92,17 +93,18 @@ each test, one at a time, as `run` would judge them. Their row of CSV is printed
 | too slow, stuck waiting | As for `run`, whatever it printed |
 | failed | Inside its limit, it crashed, exited with a code other than 0, or went over an allowance |
 | unable to judge | Anything else, such as a disturbed computer or a program that couldn't be started |
-| not run | The grader was interrupted before the test began |
+| not run | The grader was interrupted before the test began, and it has no record |
 
 Outputs match if their lines are the same, byte for byte, after dropping spaces, tabs and carriage
 returns from the end of each line, and then empty lines from the very end. The score counts the tests
 passed. The last two results are undecided: they leave the student's score empty, and make the exit
 code 5 in place of 0.
 
-**Records.** The results folder has to be new. For appeals, it gets `STUDENT/TEST.txt`, which has the
-two names, the whole report, and a last line such as `Result: wrong answer at line 3`. Beside it,
-`TEST.out` and `TEST.err` keep the first 100,000 bytes of the last attempt's output and errors. They're
-only cut once the output has been checked, so that disk needs room for both at the full allowance.
+**Records.** The results folder has to be new, unless you resume. For appeals, it gets
+`STUDENT/TEST.txt`, which has the two names, the whole report, and a last line such as
+`Result: wrong answer at line 3`. Beside it, `TEST.out` and `TEST.err` keep the first 100,000 bytes of
+the last attempt's output and errors. They're only cut once the output has been checked, so that disk
+needs room for both at the full allowance.
 
 After SIGINT, SIGTERM or SIGHUP, the test under way gets its record, the rest of the table is printed,
 and the grader ends by that signal. Exit code 2 means that the exercise, a folder, a test or the
@@ -111,6 +113,27 @@ command was refused before anything was run, or that a record or the table could
 The programs run in your working folder and with your rights, so a hostile one could read the answers
 or change the records. Names go into the table unaltered, and a spreadsheet may take one that begins
 with `=` for a formula.
+
+## Resuming a class
+    fairlimit class sort.json --tests tests --students handins --results marks --resume -- python3 {}
+
+Use this after an interruption, or for a late student or an extra test. The students and tests are
+listed afresh, and the whole table is printed. Scores and the exit code go by all of it.
+
+| A listed student's record for a listed test | What happens |
+|-|-|
+| has a decided result | It stands, even if the program has changed. Nothing is run, and its files are untouched |
+| is missing | The test is judged. Any `TEST.out` and `TEST.err` are replaced |
+| says `unable to judge` | The test is judged again, with the attempts that are left. The new record has the earlier ones too |
+| says `unable to judge`, with no attempt left | It stays as it is, since the exercise allows no more runs |
+| can't be read, or lacks its two names or its last line | The class is refused with exit code 2, before anything is run or changed |
+
+A missing results folder is refused in the same way. Files of students or tests that are no longer
+listed are left alone. After a signal, the recorded results still appear. To have one test judged
+afresh, move its record away and resume.
+
+**If the exercise, the command or a test's files have changed, use a new folder.** The grader doesn't
+notice, and would mix the old results with the new.
 
 ## Runaway programs
 A program that goes over an allowance is stopped promptly, with all its children, and its `Ending`
@@ -150,8 +173,8 @@ These are proved, whatever times are measured:
   Rounding in the scaling never shortens a limit.
 - A program is run no more often than the exercise allows, and the attempts that are reported are the
   ones that were made. Each run that's judged is between two calibrations of the CPU chosen for it.
-- A run is repeated only if it was over its limit on a busy machine or with calibrations that
-  disagree, was stopped inside its limit, or finished with untimed work.
+- Until a class is resumed, a run is repeated only if it was over its limit on a busy machine or with
+  calibrations that disagree, was stopped inside its limit, or finished with untimed work.
 - While attempts remain, a run that isn't stuck is always repeated if it was over its limit with
   calibrations that disagree, or by 25% or less on a busy machine, or if the machine didn't let it
   finish and it was still inside its limit.
@@ -162,14 +185,20 @@ These are proved, whatever times are measured:
   found that. Either is judged just as a crash is, and so is never within time.
 - However a run ends, each output file that's then measured as too long is cut to the allowance,
   unless the system refuses. None is cut to any other length.
-- In a class, a student passes a test exactly when their last attempt was within time, in the sense
-  above, and the comparison then found no difference from that test's answer. The comparison itself is
-  only tested, and so is that the file which it reads holds just that attempt's output.
+- When a class's test is judged, the student passes exactly when their last attempt was within time, in
+  the sense above, and the comparison then found no difference from that test's answer. The comparison
+  itself is only tested, and so is that the file which it reads holds just that attempt's output.
 - A result is `failed` exactly when the last attempt crashed, exited with an error or went over an
   allowance inside its limit. It's too slow or stuck waiting whenever the verdict is.
 - A row's score is empty if any of its results is undecided, and otherwise counts its passes.
 - Each student gets one row, unless the class stops with exit code 2. Each result in it is on the last
-  line of the record that was saved for that student and test, or is `not run` and none was saved.
+  line of the record that was saved or found for that student and test, or is `not run` and there was
+  neither.
+- When a resumed class finds a decided result, that goes in the row, and nothing is run, written or
+  removed for that test. Any other test is judged, unless the grader was interrupted or the record has
+  no attempt left.
+- The attempts that are found in an undecided record count against the cap, and come first in the new
+  report. Finding them is only tested.
 
 The proofs stop at the measuring, which is only tested: timing the workloads, reading /proc, adding
 up children's time and RAM, noticing dropped children, telling sleep and untimed work from waiting for
@@ -178,6 +207,8 @@ report's table, joining the paragraphs, the other exit codes, the checks on `--i
 `--errors`, and the exercise file. The ranges of the options and of the file's values are checked
 when they're read. For a class, finding and ordering the students and tests, the refusals, the words
 for each result, quoting names, cutting the kept output and stopping at a signal are only tested too.
+So are finding a record on the disk, that every record the grader writes can be read back, that judging
+one test leaves the others' files alone, and that graders take turns with a results folder.
 
 src/read_back.tests works generated reports out again from their text alone. src/watching.tests
 measures generated programs in a simulated /proc. src/answers.tests checks the comparison against a
