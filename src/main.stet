@@ -130,6 +130,7 @@ fn until_interrupted(work: fn() -> u8 fails io.Error | Trouble) -> u8 {
 // The attempts are reported even after a signal, so that Ctrl-C doesn't hide one.
 fn grade_and_report(exercise: Exercise) -> u8 {
   claim Student.run.calls.size <= exercise.max_attempts
+  claim before grading.grade(_, used) { used == 0 }
 
   // What's printed is the report of all the attempts, and the exit code is for their verdict.
   claim if succeeds {

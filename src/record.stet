@@ -143,7 +143,8 @@ pub fn judge_and_keep(
     (result == :passed) == (answers.first_difference returned none)
   }
 
-  // The earlier attempts count against the cap.
+  // The earlier attempts count against the cap, and nothing else does.
+  claim before grading.grade(_, used) { used == earlier.size }
   claim every grading.grade(_, _) returned made {
     earlier.size + made.size <= exercise.max_attempts
   }
