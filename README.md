@@ -173,8 +173,8 @@ These are proved, whatever times are measured:
   Rounding in the scaling never shortens a limit.
 - A program is run no more often than the exercise allows, and the attempts that are reported are the
   ones that were made. Each run that's judged is between two calibrations of the CPU chosen for it.
-- Until a class is resumed, a run is repeated only if it was over its limit on a busy machine or with
-  calibrations that disagree, was stopped inside its limit, or finished with untimed work.
+- A run is repeated only if it was over its limit on a busy machine or with calibrations that disagree,
+  was stopped inside its limit, or finished with untimed work. Resuming a class has its own rule, below.
 - While attempts remain, a run that isn't stuck is always repeated if it was over its limit with
   calibrations that disagree, or by 25% or less on a busy machine, or if the machine didn't let it
   finish and it was still inside its limit.
@@ -184,31 +184,42 @@ These are proved, whatever times are measured:
   longer than the exercise allows. Otherwise it ends as having held too much RAM exactly when a look
   found that. Either is judged just as a crash is, and so is never within time.
 - However a run ends, each output file that's then measured as too long is cut to the allowance,
-  unless the system refuses. None is cut to any other length.
-- When a class's test is judged, the student passes exactly when their last attempt was within time, in
-  the sense above, and the comparison then found no difference from that test's answer. The comparison
-  itself is only tested, and so is that the file which it reads holds just that attempt's output.
-- A result is `failed` exactly when the last attempt crashed, exited with an error or went over an
-  allowance inside its limit. It's too slow or stuck waiting whenever the verdict is.
-- A row's score is empty if any of its results is undecided, and otherwise counts its passes.
-- Each student gets one row, unless the class stops with exit code 2. Each result in it is on the last
-  line of the record that was saved or found for that student and test, or is `not run` and there was
-  neither.
-- When a resumed class finds a decided result, that goes in the row, and nothing is run, written or
-  removed for that test. Any other test is judged, unless the grader was interrupted or the record has
-  no attempt left.
-- The attempts that are found in an undecided record count against the cap, and come first in the new
-  report. Finding them is only tested.
+  unless the system refuses. None is cut shorter, except afterward for a class's record.
 
-The proofs stop at the measuring, which is only tested: timing the workloads, reading /proc, adding
-up children's time and RAM, noticing dropped children, telling sleep and untimed work from waiting for
-the machine, watching the right output files, and starting and stopping programs. So are lining up a
-report's table, joining the paragraphs, the other exit codes, the checks on `--input`, `--output` and
-`--errors`, and the exercise file. The ranges of the options and of the file's values are checked
-when they're read. For a class, finding and ordering the students and tests, the refusals, the words
-for each result, quoting names, cutting the kept output and stopping at a signal are only tested too.
-So are finding a record on the disk, that every record the grader writes can be read back, that judging
-one test leaves the others' files alone, and that graders take turns with a results folder.
+These are proved of a class:
+- A student passes a test exactly when their last attempt was within time, in the sense above, and the
+  comparison then found no difference from that test's answer.
+- If the last attempt wasn't within time, the result is its verdict, except that it's `failed` if the
+  program crashed, exited with an error or went over an allowance inside its limit. Being killed from
+  outside, as at a shutdown, can count as a crash.
+- A score is empty if any of the student's results is undecided, and otherwise counts their passes.
+- Each student gets one row, unless the class stops with exit code 2. Each of their results is the one
+  that ends the record that was saved or found for that test. If there was neither, it's `not run`.
+- When a resumed class finds a decided result, that stands, and nothing is run, written or removed for
+  that test. Any other test is judged, unless the grader was interrupted or the record has no attempt
+  left.
+- The attempts that are found in an undecided record count against the cap, and come first in the new
+  report. They play no part in the new verdict. Attempts that reached no record, because of SIGKILL or
+  a power cut, are neither counted nor reported, so resuming can then run a program more often than
+  the exercise allows.
+
+These are only tested:
+- **Measuring:** timing the workloads, reading /proc, adding up children's time and RAM, noticing
+  dropped children, telling sleep and untimed work from waiting for the machine, watching the right
+  output files, starting and stopping programs, and handing what was measured on to be judged.
+- **Files and reports:** the exercise file, the checks on `--input`, `--output` and `--errors`, lining
+  up a report's table, joining its paragraphs, and the other exit codes.
+- **Judging a class:** finding and ordering the students and tests, the refusals, running the right
+  student's program on the right input, and stopping at a signal.
+- **Answers:** the comparison, that the file it reads holds just the last attempt's output, and that a
+  mismatch gives `wrong answer` rather than, say, `failed`.
+- **The class's table:** turning results and scores into lines of CSV, with the right words, with names
+  quoted, and with each result under its test's name.
+- **Records:** finding one and its attempts, that each one written can be read back, cutting the kept
+  output, that judging one test leaves the others' files alone, and that graders take turns with a
+  results folder.
+
+The ranges of the options and of the exercise file's values are checked when they're read.
 
 src/read_back.tests works generated reports out again from their text alone. src/watching.tests
 measures generated programs in a simulated /proc. src/answers.tests checks the comparison against a
