@@ -36,6 +36,16 @@ test "a program may use all of each allowance, and no more" {
   expect budget.overrun(Times { ..full, asleep_ms: 31 }) == :asleep
 }
 
+// The second calibration could bring the limit to 2.2 s.
+test "a program is stopped 25% past its longest limit, or on a busy machine at three times it" {
+  budget = Budget(sorting(), timed(5000, 8000))
+  expect budget.overrun(Times { processor_ms: 2750 }) is none
+  expect budget.overrun(Times { processor_ms: 2751, machine_ms: each(0, 275) }) == :processor
+  expect budget.overrun(Times { processor_ms: 2751, machine_ms: 276 }) is none
+  expect budget.overrun(Times { processor_ms: 6600, machine_ms: 1000 }) is none
+  expect budget.overrun(Times { processor_ms: 6601, machine_ms: 1000 }) == :processor
+}
+
 test "every exercise has a budget on every computer" (exercise: Exercise, before: Calibration) {
   expect Budget(exercise, before).processor_ms >= limit.scaled_ms(exercise, before)
 }

@@ -26,6 +26,17 @@ test "a borderline run that was crowded gets another chance" {
   expect outcome() == (:within_time, 2)
 }
 
+test "on a busy machine, a run is repeated up to three times its limit" {
+  (run, expected) = each(
+    (ran(1400, machine_ms: 141), (Verdict.unable_to_judge, 3)),
+    (ran(1400, machine_ms: 140), (Verdict.too_slow, 1)),
+    (ran(3000, machine_ms: 1000), (Verdict.unable_to_judge, 3)),
+    (ran(3001, machine_ms: 1000), (Verdict.too_slow, 1)),
+  )
+  Student.runs = [run]
+  expect outcome(Exercise { ..sorting(), limit_ms: 1000 }) == expected
+}
+
 test "a slow program is too slow once the computer settles" {
   Bench.calibrations = [timed(5000, 8000), timed(9000, 8000), timed(5000, 8000), timed(5000, 8000)]
   Student.runs = [ran(9000)]
