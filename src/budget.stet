@@ -2,6 +2,7 @@
 import ./calibration { Calibration, slowest_agreeing }
 import ./exercise { Exercise }
 import ./limit
+import ./promises
 import ./run { Overrun, Times }
 import ./verdict { Trial }
 
@@ -65,6 +66,7 @@ pub proof fn never_stopped_too_soon(exercise: Exercise, trial: Trial) {
   require Budget(exercise, trial.before).overrun(trial.run.times) == :processor
 
   claim verdict.judge(exercise, trial) is :over_limit | :calibrations_disagree | :slept_too_long
+  claim not promises.is_excused(exercise, trial)
 
   verdict.disturbance_buys_no_more_than_the_tolerance(exercise, trial)
 }

@@ -16,6 +16,16 @@ spec fn finished_in_time(exercise: Exercise, trial: Trial) -> Bool {
     and most_used <= scaled_ms(exercise, slowest_agreeing(trial.after, tolerance))
 }
 
+spec fn was_busy(trial: Trial) -> Bool {
+  times = trial.run.times
+  times.machine_ms > 20 and 10 * times.machine_ms > times.processor_ms
+}
+
+// Other work on a busy machine may have as much as tripled the run's processor time.
+pub spec fn is_excused(exercise: Exercise, trial: Trial) -> Bool {
+  was_busy(trial) and trial.run.times.processor_ms <= 3 * trial.limit_ms(exercise)
+}
+
 // Only processor time counts, and no kind of waiting.
 spec fn was_too_slow(exercise: Exercise, trial: Trial) -> Bool {
   used = trial.run.times.processor_ms
@@ -23,6 +33,7 @@ spec fn was_too_slow(exercise: Exercise, trial: Trial) -> Bool {
     and used > trial.limit_ms(exercise)
     and used > scaled_ms(exercise, trial.before)
     and used > scaled_ms(exercise, trial.after)
+    and not is_excused(exercise, trial)
 }
 
 spec fn overslept(exercise: Exercise, trial: Trial) -> Bool {
@@ -37,12 +48,8 @@ pub spec fn failed_in_time(exercise: Exercise, attempt: Attempt) -> Bool {
     and trial.run.ending != :exited(0)
 }
 
-// No disturbance excuses a run that's more than a quarter over its limit.
 spec fn is_clear_cut(exercise: Exercise, trial: Trial) -> Bool {
-  is_far_over = 4 * trial.run.times.processor_ms > 5 * trial.limit_ms(exercise)
-  finished_in_time(exercise, trial)
-    or overslept(exercise, trial)
-    or (was_too_slow(exercise, trial) and is_far_over)
+  finished_in_time(exercise, trial) or overslept(exercise, trial) or was_too_slow(exercise, trial)
 }
 
 pub spec fn bears_out(exercise: Exercise, attempt: Attempt, decided: Verdict) -> Bool {
@@ -64,11 +71,6 @@ pub spec fn is_fair(exercise: Exercise, attempts: [Attempt], decided: Verdict) -
     }
 }
 
-spec fn was_busy(trial: Trial) -> Bool {
-  times = trial.run.times
-  times.machine_ms > 20 and 10 * times.machine_ms > times.processor_ms
-}
-
 // Something that was measured casts doubt on the attempt, so repeating it isn't just another go.
 pub spec fn is_doubtful(exercise: Exercise, attempt: Attempt) -> Bool {
   :measured(_, trial) = attempt else return false
@@ -87,8 +89,7 @@ pub spec fn was_spoiled(exercise: Exercise, attempt: Attempt) -> Bool {
   if used <= trial.limit_ms(exercise) { return trial.run.ending == :stopped(:machine) }
 
   is_steady = are_within(trial.before, trial.after, exercise.tolerance_percent)
-  is_near = 4 * used <= 5 * trial.limit_ms(exercise)
-  not overslept(exercise, trial) and (not is_steady or (is_near and was_busy(trial)))
+  not overslept(exercise, trial) and (not is_steady or is_excused(exercise, trial))
 }
 
 pub proof fn verdict_is_borne_out(exercise: Exercise, attempt: Attempt) {
