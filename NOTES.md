@@ -12,7 +12,8 @@
 3. My program is never run more often than the exercise allows, and every attempt is in the report.
    That holds however often a class is resumed, for the attempts that a record has.
 4. Time that I spent waiting for the machine never makes me too slow, or stuck.
-5. I'm never stopped for using the processor while I could still be within time.
+5. I'm never stopped for using the processor while I could still be within time, or borderline on a
+   machine that has been busy so far.
 6. Nobody is within time unless their program finished, inside the scaled limit, even counting work
    that may have gone untimed. This needn't withstand a student who sets out to hide work.
 7. Once a run has ended, neither output file is longer than the allowance, and a program that wrote
@@ -25,6 +26,7 @@
 12. Resuming never changes a result that was decided.
 13. Resuming a class in which everything is decided runs no program, changes no file, and prints the
     same table.
+14. A run on a busy machine is never too slow unless it used more than three times its limit.
 
 ## Other rules
 - The verdict on a program that crashes inside its limit, or exits with any code but 0, is unable to
@@ -54,6 +56,8 @@
 - A program that spins or polls while it waits is using the processor, so it can be too slow.
 - A program is stopped 25% past the longest limit that its first calibration could lead to, after
   waiting for the machine for ten times that plus 2 s, or 0.1 s past its allowance for sleep.
+  While its times so far show a busy machine, the first of those is three times that limit instead.
+  The verdict goes by its final times.
 - The allowances for sleep, output and RAM aren't scaled.
 - A program that goes over its allowance for output or RAM is judged as if it had crashed then. Its
   ending names that allowance, however else it ended, and names the output if it went over both.

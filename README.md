@@ -33,7 +33,7 @@ That prints a report, with a paragraph for each attempt:
     Output allowed: 100 MB in each file
     RAM allowed: 1000 MB
     Busy machine: a wait for it of over 0.020 s, and over 10% of the processor time
-    Borderline: up to 25% over the limit, which isn't too slow on a busy machine
+    Borderline: up to 200% over the limit, which isn't too slow on a busy machine
     Rounding: counted times down, and drifts, slowdowns and limits up
 
     Attempt 1 of at most 3, on CPU 0
@@ -58,9 +58,9 @@ That prints a report, with a paragraph for each attempt:
 
 Exit code 2 means that an option or a file couldn't be used, or the report couldn't be written.
 
-A run that's over the limit is repeated if its calibrations disagree, or if it's over by 25% or less
-on a busy machine. So is one that the machine didn't let finish. A repeat sees the files that the
-earlier attempt left, since the grader never clears a teacher's folder. The program's output and
+A run that's over the limit is repeated if its calibrations disagree, or if it used up to three times
+its limit on a busy machine. So is one that the machine didn't let finish. A repeat sees the files that
+the earlier attempt left, since the grader never clears a teacher's folder. The program's output and
 errors are discarded, unless `--output` and `--errors` name files for them.
 
 If a program ignores SIGCHLD or sets SA_NOCLDWAIT, Linux drops its children's time when they end. It's
@@ -160,9 +160,9 @@ These are proved, whatever times are measured:
 - The verdict that's printed means what it says (src/promises.stet):
   - *Within time:* the last run exited with 0 inside the limit, even counting its untimed work.
   - *Too slow:* its calibrations agree, and its processor time is over the limit that either gives.
+    If the machine was busy, it's over three times the limit.
   - *Stuck waiting:* it was stopped, and its measured sleep was over the allowance.
-  - *Unable to judge:* no attempt finished in time or was stuck, and none was over its limit by more
-    than 25% with calibrations that agree.
+  - *Unable to judge:* no attempt was any of those three.
 - A verdict's exit code is 0 only for within time.
 - Every attempt has its paragraph, in order. Each line and table cell shows the numbers that were set
   and measured, or what working them out by hand gives, and so does the verdict. src/by_hand.stet has
@@ -176,10 +176,11 @@ These are proved, whatever times are measured:
 - A run is repeated only if it was over its limit on a busy machine or with calibrations that disagree,
   was stopped inside its limit, or finished with untimed work. Resuming a class has its own rule, below.
 - While attempts remain, a run that isn't stuck is always repeated if it was over its limit with
-  calibrations that disagree, or by 25% or less on a busy machine, or if the machine didn't let it
+  calibrations that disagree, or by 200% or less on a busy machine, or if the machine didn't let it
   finish and it was still inside its limit.
 - A longer measured wait for the machine never makes a run too slow or stuck.
-- A program is only killed for its processor time when that's past any chance of passing.
+- A program is only killed for its processor time when that's past any chance of passing, and its times
+  so far aren't borderline on a busy machine.
 - A run that's judged ends as having written too much exactly when one of its files was measured as
   longer than the exercise allows. Otherwise it ends as having held too much RAM exactly when a look
   found that. Either is judged just as a crash is, and so is never within time.

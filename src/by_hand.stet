@@ -8,7 +8,7 @@ import ./verdict { Finding, Trial }
 // The thresholds at the top of a report.
 pub const busy_wait_ms = 20
 pub const busy_percent = 10
-pub const borderline_percent = 25
+pub const borderline_percent = 200
 
 // One workload's times, as in its row of the report.
 pub spec data Row { before: Int, after: Int, teachers: Int, tolerance: Int }

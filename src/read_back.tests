@@ -175,7 +175,7 @@ fn edge_times(limit: Int, sleep_allowed: Int) -> List<Times> {
       Times { processor_ms: limit - 1, machine_ms: 2, untimed_ms: 1 + beyond },
       Times { processor_ms: limit + 1, machine_ms: 20 + beyond },
       Times { processor_ms: limit + 1, machine_ms: (limit + 1) / 10 + beyond },
-      Times { processor_ms: limit + limit / 4 + beyond, machine_ms: limit + 21 },
+      Times { processor_ms: 3 * limit + beyond, machine_ms: limit + 21 },
       Times { asleep_ms: sleep_allowed + beyond },
     ])
   }

@@ -17,7 +17,7 @@ test "a report shows each attempt's arithmetic" {
     Output allowed: 20 MB in each file
     RAM allowed: 500 MB
     Busy machine: a wait for it of over 0.020 s, and over 10% of the processor time
-    Borderline: up to 25% over the limit, which isn't too slow on a busy machine
+    Borderline: up to 200% over the limit, which isn't too slow on a busy machine
     Rounding: counted times down, and drifts, slowdowns and limits up
 
     Attempt 1 of at most 3, on CPU 2
@@ -92,7 +92,7 @@ test "a report says how the run ended, and why it got its verdict" {
     (
       ran(2100, 900),
       "exited with code 0",
-      "2.100 s > 2.000 s, but by 25% or less, on a busy machine",
+      "2.100 s > 2.000 s, but by 200% or less, on a busy machine",
       "unable to judge",
     ),
   )

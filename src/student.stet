@@ -129,7 +129,9 @@ fn see_to_end(child: exec.Child, cpu: Int, budget: Budget, outputs: Outputs) -> 
   // It's only killed for going over its budget, and the time that's judged bears that out.
   claim before Exec.signal(_, _, _) { last watch returned some(_) }
   claim if succeeds and result.ending == :stopped(:processor) {
-    budget.overrun(result.times) == :processor
+    result.times.processor_ms > budget.processor_ms
+      and last Budget.overrun(budget, seen) returned some(:processor)
+      and result.times.processor_ms >= seen.processor_ms
   }
 
   started = Clock.monotonic()
@@ -167,7 +169,9 @@ fn Program.measure(edit self, cpu: Int, budget: Budget) -> Run {
   claim exec.start.calls.size <= 1
   claim before Exec.signal(_, _, _) { last watch returned some(_) or see_to_end failed _ }
   claim if succeeds and result.ending == :stopped(:processor) {
-    budget.overrun(result.times) == :processor
+    result.times.processor_ms > budget.processor_ms
+      and last Budget.overrun(budget, seen) returned some(:processor)
+      and result.times.processor_ms >= seen.processor_ms
   }
 
   // However a run ends, its files are cut to the allowance, and to nothing shorter.

@@ -4,8 +4,8 @@ import ./exercise { Exercise }
 import ./limit
 import ./run { Run, Times }
 
-// A run that's over its limit by no more than this is borderline.
-pub const borderline_percent = 25
+// A crowded run that's over its limit by no more than this is borderline.
+pub const borderline_percent = 200
 
 // A run is crowded if it waited for the machine for more than this share of its processor time.
 // Other work then had turns with its caches, which costs processor time too.
@@ -54,7 +54,7 @@ pub fn Trial.calibrations_agree(self, exercise: Exercise) -> Bool {
 // The most processor time that's still borderline.
 pub fn borderline_ms(limit_ms: Int) -> Int { limit_ms * (100 + borderline_percent) / 100 }
 
-fn is_crowded(times: Times) -> Bool {
+pub fn is_crowded(times: Times) -> Bool {
   times.machine_ms > max(unnoticed_wait_ms, times.processor_ms * crowded_percent / 100)
 }
 
@@ -73,7 +73,7 @@ pub fn judge(exercise: Exercise, trial: Trial) -> Finding {
 
   // A steady computer does give verdicts, and a borderline run that was crowded is repeated.
   claim if is_steady and trial.run.ending == :exited(0) {
-    is_near = 4 * used <= 5 * allowed
+    is_near = used <= 3 * allowed
     was_crowded = trial.run.times.machine_ms > 20 and 10 * trial.run.times.machine_ms > used
     if most_used <= allowed {
       verdict == :within_time

@@ -30,9 +30,9 @@ test "waiting for the machine isn't charged to the student" {
 }
 
 test "a run is repeated only if it's both borderline and crowded" {
-  expect when_steady(ran(2500, machine_ms: 251)) == :crowded_near_limit
-  expect when_steady(ran(2500, machine_ms: 250)) == :over_limit
-  expect when_steady(ran(2501, machine_ms: 9000)) == :over_limit
+  expect when_steady(ran(6000, machine_ms: 601)) == :crowded_near_limit
+  expect when_steady(ran(6000, machine_ms: 600)) == :over_limit
+  expect when_steady(ran(6001, machine_ms: 9000)) == :over_limit
 }
 
 test "when calibrations disagree, the slower counts only as far as the tolerance" {
@@ -66,7 +66,7 @@ test "work that may have gone untimed can hold back a pass, but is never charged
     (Size(46), Size(1954), Finding.within_limit),
     (Size(46), Size(1955), Finding.work_untimed),
     (Size(2000), Size(1_000_000), Finding.work_untimed),
-    (Size(2501), Size(3000), Finding.over_limit),
+    (Size(6001), Size(3000), Finding.over_limit),
   )
   times = Times { processor_ms, machine_ms: untimed_ms, untimed_ms }
   expect when_steady(Run { times, ending: :exited(0) }) == expected
