@@ -37,8 +37,7 @@ judged 0 "within time" long.json -- perl "$brood" waited 1000 0.5
 
 # Nor is work lost if the program spreads it over the CPUs, so that there's more of it than waiting.
 exercise longest.json --limit 1h
-cpus=$(sed -n 's/^Cpus_allowed_list://p' /proc/self/status |
-  perl -ne 'print "$_\n" for map { /(\d+)-?(\d*)/; $1 .. ($2 || $1) } split /,/' | head -n 4)
+cpus=$(allowed_cpus | head -n 4)
 judged 0 "within time" longest.json -- sh -c '
   for cpu in $1; do taskset -c "$cpu" perl "$0" ignored 1000 0.5 & done; wait' "$brood" "$cpus"
 worked=$((500 * $(echo "$cpus" | wc -l)))

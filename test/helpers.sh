@@ -12,6 +12,11 @@ fail() {
   exit 1
 }
 
+allowed_cpus() {
+  sed -n 's/^Cpus_allowed_list://p' /proc/self/status |
+    perl -ne 'print "$_\n" for map { /(\d+)-?(\d*)/; $1 .. ($2 || $1) } split /,/'
+}
+
 # Waits for up to 30 s until a command succeeds.
 eventually() {
   for _ in $(seq 300); do
