@@ -1,4 +1,5 @@
 // The computer that's being calibrated.
+import tasks
 import unix { Process, ProcessControl }
 import ./calibration { Calibration }
 import ./cpus
@@ -8,6 +9,9 @@ import ./workloads { Workloads }
 pub data Trouble { reason: Text }
 
 pub fn interrupted() -> Trouble { Trouble { reason: "the grader was interrupted" } }
+
+// A signal only arrives during a wait, so this waits for one that came since the last.
+pub fn is_interrupted() -> Bool { tasks.sleep(1ms) != :woke }
 
 pub port Bench {
   choose_cpu() within forever -> chosen(Int) | failed(Trouble)

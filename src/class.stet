@@ -48,9 +48,6 @@ pub fn Class.open_results(self) -> io.Lock {
   lock
 }
 
-// A signal only arrives during a wait, so this waits for one that came since the last.
-fn is_interrupted() -> Bool { tasks.sleep(1ms) != :woke }
-
 // The rest of the table is printed even after a signal.
 fn print(line: [u8]) { tasks.uncanceled(forever, () => io.write_stdout(line)) }
 
@@ -100,7 +97,7 @@ fn Class.take_up(self, student: Entrant, test: Test) -> Mark {
 
   // Only an interruption, or the cap on attempts, leaves an undecided test as it was.
   claim if succeeds and record.judge_and_keep never called {
-    is_interrupted returned true or any record.load(_, _, _) returned kept {
+    bench.is_interrupted returned true or any record.load(_, _, _) returned kept {
       kept is some(found)
         and (found.mark != :unable_to_judge or found.attempts.size >= @exercise.max_attempts)
     }
@@ -113,7 +110,7 @@ fn Class.take_up(self, student: Entrant, test: Test) -> Mark {
   }
 
   if kept is some(found) and not found.is_open(@exercise) { return found.mark }
-  if is_interrupted() { return kept?.mark else :not_run }
+  if bench.is_interrupted() { return kept?.mark else :not_run }
 
   if @is_resumed { record.discard_outputs(@results, student, test) }
   record.judge_and_keep(@exercise, student, test, @results, kept?.attempts else [])

@@ -59,6 +59,11 @@ fn attempt(exercise: Exercise) -> Attempt {
   claim measure(exercise) returned (result)
     or (result is :abandoned(_) and measure(exercise) failed _)
 
+  // An attempt stands only if the grader was still uninterrupted once all of it was over.
+  claim after Bench.calibrate(_) returned _ { bench.is_interrupted called }
+  claim after Student.run(_, _) returned _ { bench.is_interrupted called }
+  claim result == :abandoned(bench.interrupted()) or last bench.is_interrupted returned false
+
   measure(exercise) catch trouble { :abandoned(trouble) }
 }
 

@@ -1,3 +1,6 @@
+import sim
+import tasks
+import ./run { Run }
 import ./samples { FakeBench, FakeStudent, ran, sorting, stopped_asleep, timed }
 
 with Bench = FakeBench { calibrations: [timed(5000, 8000)] },
@@ -90,4 +93,24 @@ test "an interruption keeps the earlier attempts, and starts no more" {
   attempts = grade(sorting())
   expect attempts is [:measured(_, _), :abandoned(_)]
   expect final_verdict(sorting(), attempts) == :unable_to_judge
+}
+
+// Each run takes 100 ms, and is over before the grader has noticed any signal. With none, it fails.
+data HeedlessStudent { outcome: Run? }
+
+HeedlessStudent is Student {
+  fn run(self, _cpu: Int, _budget: Budget) -> Student.run {
+    _ = tasks.uncanceled(forever, () => tasks.sleep(100ms))
+    if @outcome is some(run) { :ran(run) } else { :failed(Trouble { reason: "it was lost" }) }
+  }
+}
+
+test "an interrupted attempt is abandoned as such, however its program ended" (outcome: Run?) {
+  sim.set_max_delay(0ms)
+  signal_at = each(0ms, 1ms, 99ms)
+  attempts = with Student = HeedlessStudent { outcome } {
+    tasks.cancel_when(() => grade(sorting()), () => { _ = tasks.sleep(signal_at) })
+  }
+
+  expect attempts == [Attempt.abandoned(bench.interrupted())]
 }
