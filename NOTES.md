@@ -27,6 +27,7 @@
 13. Resuming a class in which everything is decided runs no program, changes no file, and prints the
     same table.
 14. A run on a busy machine is never too slow unless it used more than three times its limit.
+15. An attempt during which the grader was interrupted never gives a decided result.
 
 ## Other rules
 - The verdict on a program that crashes inside its limit, or exits with any code but 0, is unable to

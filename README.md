@@ -63,6 +63,9 @@ its limit on a busy machine. So is one that the machine didn't let finish. A rep
 the earlier attempt left, since the grader never clears a teacher's folder. The program's output and
 errors are discarded, unless `--output` and `--errors` name files for them.
 
+If the grader gets SIGINT, SIGTERM or SIGHUP before an attempt's second calibration is over, that attempt
+is abandoned as interrupted, however the program ended. So a shutdown leaves it unable to judge.
+
 If a program ignores SIGCHLD or sets SA_NOCLDWAIT, Linux drops its children's time when they end. It's
 charged for what was seen of them. If the dropping is noticed, an `Untimed` line says how much more
 they may have used, and it passes only if there's room in the limit for both. Waiting for its
@@ -178,6 +181,8 @@ These are proved, whatever times are measured:
 - While attempts remain, a run that isn't stuck is always repeated if it was over its limit with
   calibrations that disagree, or by 200% or less on a busy machine, or if the machine didn't let it
   finish and it was still inside its limit.
+- An attempt is abandoned as interrupted, unless the grader checked for a signal after its run and its
+  calibrations, and found none. That the check notices a signal is only tested.
 - A longer measured wait for the machine never makes a run too slow or stuck.
 - A program is only killed for its processor time when that's past any chance of passing, and its times
   so far aren't borderline on a busy machine.
@@ -192,7 +197,7 @@ These are proved of a class:
   comparison then found no difference from that test's answer.
 - If the last attempt wasn't within time, the result is its verdict, except that it's `failed` if the
   program crashed, exited with an error or went over an allowance inside its limit. Being killed from
-  outside, as at a shutdown, can count as a crash.
+  outside counts as a crash, unless the grader is interrupted too.
 - A score is empty if any of the student's results is undecided, and otherwise counts their passes.
 - Each student gets one row, unless the class stops with exit code 2. Each of their results is the one
   that ends the record that was saved or found for that test. If there was neither, it's `not run`.

@@ -60,7 +60,7 @@ test "an interruption abandons the test that's under way, and no other is begun"
   (after, runs, ann, bo) = each(
     (0ms, 0, "not run,not run,", "not run,not run,"),
     (10ms, 1, "unable to judge,not run,", "not run,not run,"),
-    (21500us, 1, "passed,not run,", "not run,not run,"),
+    (22500us, 1, "passed,not run,", "not run,not run,"),
     (30ms, 2, "passed,unable to judge,", "not run,not run,"),
     (70ms, 4, "passed,wrong answer,1", "failed,unable to judge,"),
     (1h, 4, "passed,wrong answer,1", "failed,failed,0"),

@@ -58,13 +58,17 @@ fn attempt(exercise: Exercise) -> Attempt {
   claim Student.run.calls.size <= 1
   claim measure(exercise) returned (result)
     or (result is :abandoned(_) and measure(exercise) failed _)
+    or bench.is_interrupted returned true
 
   // An attempt stands only if the grader was still uninterrupted once all of it was over.
   claim after Bench.calibrate(_) returned _ { bench.is_interrupted called }
   claim after Student.run(_, _) returned _ { bench.is_interrupted called }
   claim result == :abandoned(bench.interrupted()) or last bench.is_interrupted returned false
 
-  measure(exercise) catch trouble { :abandoned(trouble) }
+  made = measure(exercise) catch trouble { :abandoned(trouble) }
+
+  // A shutdown signals the program too, and its end may well be noticed first.
+  if bench.is_interrupted() { :abandoned(bench.interrupted()) } else { made }
 }
 
 pub type Attempts = List<Attempt> where it.size > 0
