@@ -78,6 +78,8 @@
 - A class's students and tests are listed once, before its results folder is made or read.
 - Names go into the table and the records byte for byte, even if they aren't UTF-8. A carriage return
   counts as a line break, and so is quoted.
+- A results folder is also refused if it is, holds or lies inside what a student's link leads to, or
+  holds a file that a test links to. A folder that's mounted in two places counts as two.
 - Any missing folders above a new results folder are made too.
 - A wrong answer's line is found after the empty lines at the end of each side have been dropped.
 - If a test's file can no longer be read when its turn comes, the result is unable to judge.

@@ -109,6 +109,9 @@ code 5 in place of 0.
 the last attempt's output and errors. They're only cut once the output has been checked, so that disk
 needs room for both at the full allowance.
 
+With or without `--resume`, a results folder is refused if it is or holds the students' or the tests'
+folder, or lies inside the students', however they're spelled or linked. It may be inside the tests'.
+
 After SIGINT, SIGTERM or SIGHUP, the test under way gets its record, the rest of the table is printed,
 and the grader ends by that signal. Exit code 2 means that the exercise, a folder, a test or the
 command was refused before anything was run, or that a record or the table couldn't be written.

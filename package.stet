@@ -2,7 +2,9 @@ stet 55 sha384:26ddffcae810c9e652173bd82c143449b901fbec22662ef3d37be99e9c436ea6b
 
 // All that this program may access. If its code needs more, stet check says what to add.
 limits src/main.stet
-  may read /proc, /dev/stdout, /dev/stderr
+  // Besides /proc, it has to find where a hand-in's link leads, which may be anywhere.
+  may read anything
   may edit args
   may run anything
   only src/student may use exec.any_command
+  only src/roster may use system.Path.any_links

@@ -162,6 +162,8 @@ fn grade_class(file: Path, words: Words, folders: Folders) -> u8 {
     is_resumed: folders.resume,
   }
 
+  roster.keep_from_students(whole_class.results, folders.students.path(), whole_class.students)
+  roster.keep_from_tests(whole_class.results, folders.tests.path(), whole_class.tests)
   _lock = whole_class.open_results()
   until_interrupted(() => if whole_class.grade() { 0 } else { exit_code_for(:unable_to_judge) })
 }

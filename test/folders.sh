@@ -24,10 +24,11 @@ grade() (
 # refused TESTS STUDENTS RESULTS
 refused() {
   before=$(state)
+  named=$(echo "$3" | sed 's,/\./,/,g')  # A path is printed without any /./ in it.
   for option in "" --resume; do
     code=$(grade "$@" $option)
     [ "$(state)" = "$before" ] || fail "$* $option: the class's files were changed"
-    [ "$code" = 2 ] && [ ! -s report ] && grep -qF "$3" complaints ||
+    [ "$code" = 2 ] && [ ! -s report ] && grep -qF "$named" complaints ||
       fail "$* $option: exited with $code: $(cat complaints)"
   done
 }
