@@ -166,6 +166,9 @@ fn see_to_end(child: exec.Child, cpu: Int, budget: Budget, outputs: Outputs) -> 
 }
 
 fn Program.measure(edit self, cpu: Int, budget: Budget) -> Run {
+  // A program can write to the file behind its input, so that's never one with a name, or our own.
+  claim before exec.start(_, options) { options.input is :discard | :conn(_) }
+
   claim exec.start.calls.size <= 1
   claim before Exec.signal(_, _, _) { last watch returned some(_) or see_to_end failed _ }
   claim if succeeds and result.ending == :stopped(:processor) {

@@ -30,13 +30,15 @@ judged 0 "within time" naps.json -- bash -c '
   for _ in {1..500}; do read -t 0.001 <> silent; for _ in {1..300}; do :; done; done'
 
 # The first attempt gives way to the other work until it's given up on. Its repeat gets the whole
-# input again, and replaces its output.
+# input again, though the first wrote over it, and replaces its output.
 echo "3 1 2" > numbers
 judged 0 "within time" short.json --input numbers --output copy -- sh -c '
   cat
   if [ -e runs ]; then echo again >> runs; exit; fi
   echo first > runs
+  echo spoiled > /dev/stdin
   exec nice -n 19 sh -c "while :; do :; done"'
 reported "the machine was too busy"
 [ "$(grep -c '^Attempt' report) $(wc -l < runs)" = "2 2" ] || fail "expected two attempts and runs"
+echo "3 1 2" | cmp - copy
 cmp numbers copy

@@ -13,3 +13,30 @@ echo 'echo 8; kill -TERM $$' > s/di
 graded 0 e.json sh {}
 table_is student,a,score ann,passed,1 "bo,wrong answer,0" cy,passed,1 di,failed,0
 echo "3 5" | cmp - t/a.in
+
+# However a program gets at its input, the file is left as it was, and so is the temporary folder.
+mkdir temp
+export TMPDIR="$PWD/temp"
+state() {
+  stat -c '%i %a %y %z' t/a.in
+  cat t/a.in
+  ls -A temp
+}
+before=$(state)
+for name in /dev/stdin /dev/fd/0 /proc/self/fd/0; do
+  for slip in "echo x >" "echo x >>" "echo x 1<>" "truncate -s 1" "chmod 0"; do
+    judged 0 "within time" e.json --input t/a.in -- sh -c "$slip $name; exit 0"
+    [ "$(state)" = "$before" ] || fail "$slip $name: the files were changed"
+  done
+done
+unset TMPDIR
+
+# The input is still a whole file, which a program can seek in, and which isn't open for writing.
+seq 1000000 > numbers
+judged 0 "within time" e.json --input numbers --output copy -- sh -c '
+  echo prompt >&0; cat; perl -e "seek STDIN, 0, 0 or die; print while <STDIN>"'
+cat numbers numbers | cmp - copy
+
+# With no --input it's empty, whatever the grader's own is.
+judged 0 "within time" e.json --output copy -- cat < numbers
+cmp /dev/null copy
