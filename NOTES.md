@@ -28,6 +28,7 @@
     same table.
 14. A run on a busy machine is never too slow unless it used more than three times its limit.
 15. An attempt during which the grader was interrupted never gives a decided result.
+16. Grading never changes a test or a hand-in, unless a program opens it by its own name.
 
 ## Other rules
 - The verdict on a program that crashes inside its limit, or exits with any code but 0, is unable to
@@ -71,6 +72,8 @@
   that the grader's own output or errors go to. Nor can it be given as /dev/fd/N.
 - Those files are opened before anything is run, and if that fails, it's exit code 2 and no verdict.
   Otherwise the outputs are created or emptied, even if the program then can't be started.
+- If a program's input can't be copied, as when the temporary folder is full, it couldn't be started.
+- If $TMPDIR is set, an output or a results folder can't be reached by a link that leads out of it.
 - `--limit` and `--wait` go from 1 ms to an hour, and `--attempts` from 1 to 100.
 - `new` never replaces a file. It gives up if no two calibrations in a row agree, out of eight.
 - An exercise file that was made with another version of the workloads is refused.

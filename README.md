@@ -63,6 +63,10 @@ its limit on a busy machine. So is one that the machine didn't let finish. A rep
 the earlier attempt left, since the grader never clears a teacher's folder. The program's output and
 errors are discarded, unless `--output` and `--errors` name files for them.
 
+Each attempt reads a fresh copy of the `--input` file, or in a class of the test's. So a program can seek
+in its input, and writing to /dev/stdin changes nothing but that copy. The copy needs room in $TMPDIR, or
+/tmp if that isn't set. It has no name there, and is gone when the attempt ends.
+
 If the grader gets SIGINT, SIGTERM or SIGHUP before an attempt's second calibration is over, that attempt
 is abandoned as interrupted, however the program ended. So a shutdown leaves it unable to judge.
 

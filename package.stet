@@ -4,7 +4,8 @@ stet 55 sha384:26ddffcae810c9e652173bd82c143449b901fbec22662ef3d37be99e9c436ea6b
 limits src/main.stet
   // Besides /proc, it has to find where a hand-in's link leads, which may be anywhere.
   may read anything
-  may edit args
+  // Listing all of /tmp would keep a file that's named there from being a link to somewhere else.
+  may edit args, $TMPDIR, /tmp/tmp-*
   may run anything
   only src/student may use exec.any_command
   only src/roster may use system.Path.any_links

@@ -1,6 +1,9 @@
 // The files behind a program's standard streams.
 import exec
+import file_changes
+import file_details
 import io
+import tasks
 import ./bench { Trouble }
 
 // Every attempt opens the files again, so it reads the same input and replaces the last one's
@@ -83,4 +86,27 @@ fn touch(file: Path) -> Bool {
   }
 
   true
+}
+
+// Returns a copy of the input for one attempt, which has no name and is open only to read. The file
+// itself won't do, since Linux lets a program open it again, to write, through /dev/stdin.
+pub fn Redirects.copy_input(self) -> io.File? {
+  original = file_details.open_regular_file(try @input)
+  (writer, reader) = tasks.uncanceled(forever, create_unnamed)
+  original.read_with(chunk => writer.add(chunk))
+  reader
+}
+
+// Returns one temporary file, opened to write and to read. It's gone once both are closed.
+fn create_unnamed() -> (io.File, io.File) {
+  folder = io.temp_folder()
+  (name, writer) = file_changes.create_temp(folder)
+  path: Path = "{folder}/{name}"
+  reader = io.open(path) catch failure {
+    io.remove(path, durable: false)
+    fail failure
+  }
+
+  io.remove(path, durable: false)
+  (writer, reader)
 }

@@ -1,6 +1,7 @@
 // Runs the student's program, and stops it if it goes over its budget.
 import exec
 import io
+import net
 import tasks
 import ./bench { Trouble }
 import ./budget { Budget }
@@ -47,17 +48,29 @@ pub Program is Student {
   }
 }
 
-fn stream(file: Path?, mode: exec.OpenMode) -> exec.Stdio {
-  if file is some(path) { :file(path, mode) } else { :discard }
+fn output_stream(file: Path?) -> exec.Stdio {
+  if file is some(path) { :file(path, :truncate) } else { :discard }
+}
+
+fn as_connection(input: io.File) -> net.Conn {
+  match Exec.from_file(input.handle, 0) {
+    :ok(connection) => connection
+    :failed(cause) => fail unable_to_start("{cause}")
+  }
+}
+
+fn unable_to_start(cause: Str) -> Trouble {
+  Trouble { reason: "couldn't start the program: {cause}" }
 }
 
 // In a tree, a keeper process stands above the program. It adopts the program's orphans, so their
 // time is counted too, and kills them all when the program or the grader ends.
-fn Program.start(self, cpu: Int) -> exec.Child {
+fn Program.start(self, cpu: Int, input: io.File?) -> exec.Child {
+  connection = input.map(file => as_connection(file))
   options = exec.Start {
-    input: stream(@redirects.input, :read),
-    output: stream(@redirects.output, :truncate),
-    error: stream(@redirects.errors, :truncate),
+    input: if connection is some(opened) { :conn(opened.id()) } else { :discard },
+    output: output_stream(@redirects.output),
+    error: output_stream(@redirects.errors),
     group: :tree(0s),
     cpus: [cpu],
     input_permit: exec.any_input(),
@@ -69,7 +82,7 @@ fn Program.start(self, cpu: Int) -> exec.Child {
       reason: "the program is neither a binary nor a script with a #! line",
     }
     :failed(:canceled) => fail bench.interrupted()
-    :failed(cause) => fail Trouble { reason: "couldn't start the program: {cause}" }
+    :failed(cause) => fail unable_to_start("{cause}")
   }
 }
 
@@ -178,7 +191,7 @@ fn Program.measure(edit self, cpu: Int, budget: Budget) -> Run {
   }
 
   // However a run ends, its files are cut to the allowance, and to nothing shorter.
-  claim after Program.start(_, _) returned _ { Outputs.cut_to(_, budget.output_bytes) called }
+  claim after Program.start(_, _, _) returned _ { Outputs.cut_to(_, budget.output_bytes) called }
   claim before io.File.resize(_, length) { length == budget.output_bytes }
 
   // The ending names an allowance just when it was seen to be exceeded, and the output comes first.
@@ -191,7 +204,10 @@ fn Program.measure(edit self, cpu: Int, budget: Budget) -> Run {
 
   processes.check_support()
   @outputs = Outputs.open(@redirects)
-  child = @start(cpu)
+
+  // This stays open until the run is over, so that the program isn't charged for freeing it.
+  input = @redirects.copy_input() catch e { fail unable_to_start("couldn't copy its input: {e}") }
+  child = @start(cpu, input)
   run = see_to_end(child, cpu, budget, @outputs) catch failure {
     // It has to be gone before its files are cut, or it would lengthen them again.
     _ = exec.stop(child, :kill, time_to_die_if_abandoned)

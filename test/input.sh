@@ -29,6 +29,11 @@ for name in /dev/stdin /dev/fd/0 /proc/self/fd/0; do
     [ "$(state)" = "$before" ] || fail "$slip $name: the files were changed"
   done
 done
+
+# If there's nowhere for a copy, the program isn't given the file itself.
+rmdir temp
+judged 5 "unable to judge" e.json --input t/a.in -- true
+reported "couldn't start the program: couldn't copy its input"
 unset TMPDIR
 
 # The input is still a whole file, which a program can seek in, and which isn't open for writing.
