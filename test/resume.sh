@@ -125,3 +125,44 @@ for grader in 1 2 3; do
   mv "table$grader" report
   table_is student,t,score a,passed,1 b,passed,1 c,passed,1 d,passed,1
 done
+
+# A mistyped command uses up no attempt.
+"$PROGRAM" new once.json --limit 5s --memory 0 --tolerance 100 --attempts 1
+new_class
+echo "3 5" > t/a.in; echo 8 > t/a.out
+echo "$add" > s/ann
+graded 5 once.json no-such-shell {}
+table_is student,a,score "ann,unable to judge,"
+resumes 0 once.json sh {}
+table_is student,a,score ann,passed,1
+[ "$(echo $(grep -o -e '^Attempt [^,]*' -e "couldn't start" r/ann/a.txt))" = \
+  "Attempt 1 of at most 1 couldn't start Attempt 1 of at most 1" ] ||
+  fail "expected both attempts: $(cat r/ann/a.txt)"
+
+# An interruption does, and the teacher is told why the test is skipped.
+cat > r/ann/a.txt <<'END'
+Student: ann
+Test: a
+Teacher's limit: 5.000 s on the processor
+Mix: 100% calculation, 0% memory work
+Sleep allowed: 5.000 s
+Output allowed: 100 MB in each file
+RAM allowed: 1000 MB
+Busy machine: a wait for it of over 0.020 s, and over 10% of the processor time
+Borderline: up to 25% over the limit, which isn't too slow on a busy machine
+Rounding: counted times down, and drifts, slowdowns and limits up
+
+Attempt 1 of at most 1
+  Abandoned    the grader was interrupted
+
+Verdict: unable to judge
+Result: unable to judge
+END
+state r r/* r/*/* > whole_state
+code=0
+"$PROGRAM" class once.json --tests t --students s --results r --resume -- sh {} > report \
+  2> complaints || code=$?
+[ "$code $(cat complaints)" = "5 fairlimit: r/ann/a.txt: no attempts left" ] ||
+  fail "exited with $code: $(cat complaints)"
+table_is student,a,score "ann,unable to judge,"
+state r r/* r/*/* | cmp - whole_state
