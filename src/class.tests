@@ -1,6 +1,6 @@
 import exec { FakeExec, FakeStreams, Script, Scripts }
 import sim
-import system { FakeStdout }
+import system { FakeEnv, FakeLog, FakeStdout }
 import unix { FakeProcess, Process, ProcessControl }
 import ./bench { Bench }
 import ./samples { FakeBench, bare_proc, sorting, timed }
@@ -9,6 +9,8 @@ with Bench = FakeBench { calibrations: [timed(5000, 8000)] },
   Exec, Scripts = FakeExec.new(),
   Net = FakeStreams.new(),
   Stdout = FakeStdout.new(),
+  Log = FakeLog.new(),
+  Env = FakeEnv.new(),
   Process, ProcessControl = FakeProcess.new(),
   Fs, Disk, FileInfo, FileControl = bare_proc()
 
@@ -159,6 +161,71 @@ test "however often it's resumed, a program's runs are capped, and each is in it
     expect not grade_until(Class { ..class, is_resumed: sitting > 1 }, 10ms)
     expect Exec.calls.size == min(sitting, 3)
     expect io.read_text("r/ann/x.txt").count("\nAttempt ") == Exec.calls.size
+  }
+}
+
+// How one grading of a test goes. Each is also the name of its command.
+type Sitting = missing | not_a_program | interrupted | disturbed | right
+type Sittings = List<Sitting> where it.size <= 8
+
+// Older graders gave each attempt a number of its own, even if its program wasn't started.
+const old_failed_starts = """
+  Attempt 1 of at most 3
+    Abandoned    couldn't start the program: no such file or folder
+
+  Attempt 2 of at most 3
+    Abandoned    the program is neither a binary nor a script with a #! line
+
+  Attempt 3 of at most 3
+    Abandoned    couldn't start the program: access is denied
+  """
+
+fn attempt_numbers(record: Str) -> List<Int> {
+  record.lines().filter_map(line => (try line.strip_prefix("Attempt ")).cut(' ').0.to_int())
+}
+
+test "whatever its gradings come to, a test is open until it has had all its runs" (
+  has_old_record: Bool,
+  sittings: Sittings,
+) {
+  set_time_limit(120s)
+  sim.set_max_delay(0ms)
+  whole = resumed(small_class())
+  exercise = Exercise { ..sorting(), limit_ms: 10 }
+  Exec.register("not_a_program", Script { runnable: false })
+  Exec.register("interrupted", Script { steps: [:sleep(1h)] })
+  Exec.register("disturbed", Script { steps: [:sleep(50ms)], resource_usage: (20_000, 0, none) })
+  Exec.register("right", Script {})
+
+  var numbers = List<Int>(), runs = 0, starts = 0, skips = 0, has_passed = false
+  if has_old_record {
+    Fs.write_file(
+      "r/ann/x.txt",
+      "Student: ann\nTest: x\n{old_failed_starts}\nResult: unable to judge\n",
+    )
+    numbers = [1, 2, 3]
+  }
+
+  for sitting in sittings {
+    if not has_passed and runs == 3 {
+      skips += 1
+    } else if not has_passed {
+      made = if sitting == :disturbed { 3 - runs } else { 1 }
+      for later in 1..=made { numbers.push(runs + later) }
+      starts += made
+      if sitting is not :missing | :not_a_program { runs += made }
+      has_passed = sitting == :right
+    }
+
+    students: List<Entrant> = [Entrant { name: "ann", words: [sitting.name] }]
+    class = Class { ..whole, exercise, students, tests: whole.tests[..1] }
+    expect grade_until(class, if sitting == :interrupted { 10ms } else { 1h }) == has_passed
+    expect Exec.calls.size == starts
+    expect Log.lines == List.filled(skips, "fairlimit: r/ann/x.txt: no attempts left")
+
+    text = io.read_text("r/ann/x.txt")
+    expect attempt_numbers(text) == numbers
+    expect text.contains(old_failed_starts) == has_old_record
   }
 }
 
