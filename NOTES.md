@@ -1,10 +1,7 @@
 # Notes
 
 ## Open questions about the spec
-- **Should resuming give an undecided test a fresh set of attempts?** Here it doesn't, because of
-  rule 3. The attempts in its record stay there, and count against the cap, even those that were
-  interrupted or couldn't start the program. So once they're used up, the test isn't taken up again,
-  and stays `unable to judge` until the teacher removes its record.
+None.
 
 ## Rules that must always hold
 1. I'm never marked too slow when the two calibrations around my run disagree beyond tolerance.
@@ -65,6 +62,8 @@
   ending names that allowance, however else it ended, and names the output if it went over both.
 - The last attempt decides. A program that fails inside its limit, or can't be started, isn't repeated.
   But resuming a class tries the second kind again, since its result is undecided.
+- An attempt's number is one more than the number before it that count against the cap. So if an older
+  grader's record numbers three failed starts 1 to 3, they stay so, and the next attempt is 1.
 - After SIGINT, SIGTERM or SIGHUP, the attempts so far are reported, and the grader ends by that signal.
   The output files are still cut to the allowance.
 - `--input`, `--output` and `--errors` have to be ordinary files, and different from each other. An
@@ -85,7 +84,8 @@
   holds a file that a test links to. A folder that's mounted in two places counts as two.
 - Any missing folders above a new results folder are made too.
 - A wrong answer's line is found after the empty lines at the end of each side have been dropped.
-- If a test's file can no longer be read when its turn comes, the result is unable to judge.
+- If a test's file can no longer be read when its turn comes, the result is unable to judge. If it's the
+  input, the program couldn't be started.
 - When a record can't be written, that student gets no row. A table that can't be printed stops the
   class too, with exit code 2.
 - A result's line is one that the grader could have written, with its line break. So a record that ends

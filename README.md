@@ -135,14 +135,18 @@ listed afresh, and the whole table is printed. Scores and the exit code go by al
 | has a decided result | It stands, even if the program has changed. Nothing is run, and its files are untouched |
 | is missing | The test is judged. Any `TEST.out` and `TEST.err` are replaced |
 | says `unable to judge` | The test is judged again, with the attempts that are left. The new record has the earlier ones too |
-| says `unable to judge`, with no attempt left | It stays as it is, since the exercise allows no more runs |
+| says `unable to judge`, with no attempt left | It stays as it is. A line on standard error names it, and says `no attempts left` |
 | can't be read, or lacks its two names or its last line | The class is refused with exit code 2, before anything is run or changed |
 
 A missing results folder is refused in the same way. Files of students or tests that are no longer
 listed are left alone. After a signal, the recorded results still appear. To have one test judged
 afresh, move its record away and resume.
 
-**If the exercise, the command or a test's files have changed, use a new folder.** The grader doesn't
+Resuming gives no fresh attempts. Each one in a record counts against the cap, even if it was
+interrupted, unless its program couldn't be started. That kind stays in the record, and the next attempt
+reuses its number. So after mistyping `python3`, just resume with the right command.
+
+**Otherwise, if the exercise, the command or a test's files have changed, use a new folder.** The grader doesn't
 notice, and would mix the old results with the new.
 
 ## Runaway programs
@@ -211,10 +215,10 @@ These are proved of a class:
 - When a resumed class finds a decided result, that stands, and nothing is run, written or removed for
   that test. Any other test is judged, unless the grader was interrupted or the record has no attempt
   left.
-- The attempts that are found in an undecided record count against the cap, and come first in the new
-  report. They play no part in the new verdict. Attempts that reached no record, because of SIGKILL or
-  a power cut, are neither counted nor reported, so resuming can then run a program more often than
-  the exercise allows.
+- The attempts that are found in an undecided record come first in the new report, and count against the
+  cap, apart from those that are read as failed starts. Telling which those are is only tested. None
+  plays a part in the new verdict. Attempts that reached no record, because of SIGKILL or a power cut, are
+  neither counted nor reported, so resuming can then run a program more often than the exercise allows.
 
 These are only tested:
 - **Measuring:** timing the workloads, reading /proc, adding up children's time and RAM, noticing

@@ -7,6 +7,7 @@ import ./exercise { Exercise }
 import ./gradebook
 import ./marks { Mark }
 import ./record
+import ./report
 import ./roster { Entrant, Test }
 
 pub data Class {
@@ -79,7 +80,7 @@ fn Class.take_up(self, student: Entrant, test: Test) -> Mark {
   claim before record.judge_and_keep(exercise, entrant, judged, results, earlier) {
     (exercise, entrant, results) == (@exercise, student, @results)
       and identical(judged, test)
-      and earlier.size < @exercise.max_attempts
+      and report.attempts_used(earlier) < @exercise.max_attempts
       and every record.load(_, _, _) returned kept {
         if kept is some(found) { earlier == found.attempts } else { earlier.is_empty() }
       }
@@ -99,7 +100,8 @@ fn Class.take_up(self, student: Entrant, test: Test) -> Mark {
   claim if succeeds and record.judge_and_keep never called {
     bench.is_interrupted returned true or any record.load(_, _, _) returned kept {
       kept is some(found)
-        and (found.mark != :unable_to_judge or found.attempts.size >= @exercise.max_attempts)
+        and (found.mark != :unable_to_judge
+          or report.attempts_used(found.attempts) >= @exercise.max_attempts)
     }
   }
 
@@ -109,7 +111,11 @@ fn Class.take_up(self, student: Entrant, test: Test) -> Mark {
     none
   }
 
-  if kept is some(found) and not found.is_open(@exercise) { return found.mark }
+  if kept is some(found) and not found.is_open(@exercise) {
+    if found.mark == :unable_to_judge { record.say_no_attempts_left(@results, student, test) }
+    return found.mark
+  }
+
   if bench.is_interrupted() { return kept?.mark else :not_run }
 
   if @is_resumed { record.discard_outputs(@results, student, test) }

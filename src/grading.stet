@@ -73,7 +73,7 @@ fn attempt(exercise: Exercise) -> Attempt {
 
 pub type Attempts = List<Attempt> where it.size > 0
 
-// `used` is the number of attempts that were made before, which count against the cap.
+// `used` is the number of earlier attempts that count against the cap.
 pub fn grade(exercise: Exercise, used: Size = 0) -> Attempts {
   require used < exercise.max_attempts
 

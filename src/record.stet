@@ -21,7 +21,7 @@ pub data Record { mark: Mark, attempts: List<Text> }
 
 // An undecided test is taken up again only while the exercise allows another attempt.
 pub fn Record.is_open(self, exercise: Exercise) -> Bool {
-  @mark == :unable_to_judge and @attempts.size < exercise.max_attempts
+  @mark == :unable_to_judge and report.attempts_used(@attempts) < exercise.max_attempts
 }
 
 fn file(results: Path, entrant: Entrant, test: Test, extension: Str) -> Path {
@@ -98,6 +98,11 @@ pub fn load(results: Path, entrant: Entrant, test: Test) -> Record? {
   Record { mark, attempts: report.attempts_in(rest.utf8_lossy()) }
 }
 
+pub fn say_no_attempts_left(results: Path, entrant: Entrant, test: Test) {
+  path = file(results, entrant, test, "txt")
+  Log.line("fairlimit: {system.unquoted_line(path.display())}: no attempts left")
+}
+
 // They're removed and not emptied, since an earlier program may have linked one to another file.
 pub fn discard_outputs(results: Path, entrant: Entrant, test: Test) {
   tasks.uncanceled(forever, () => {
@@ -125,7 +130,7 @@ pub fn judge_and_keep(
   results: Path,
   earlier: [Text] = [],
 ) -> Mark {
-  require earlier.size < exercise.max_attempts
+  require report.attempts_used(earlier) < exercise.max_attempts
 
   // A pass takes a last attempt that was within time, and then a match between its output and the
   // answer. Nothing is run after that check, and a match is never denied its pass.
@@ -143,10 +148,10 @@ pub fn judge_and_keep(
     (result == :passed) == (answers.first_difference returned none)
   }
 
-  // The earlier attempts count against the cap, and nothing else does.
-  claim before grading.grade(_, used) { used == earlier.size }
+  // The earlier attempts count against the cap, apart from failed starts, and nothing else does.
+  claim before grading.grade(_, used) { used == report.attempts_used(earlier) }
   claim every grading.grade(_, _) returned made {
-    earlier.size + made.size <= exercise.max_attempts
+    report.attempts_used(earlier) + made.size <= exercise.max_attempts
   }
 
   // If the last attempt wasn't within time, what it printed makes no difference.
@@ -180,7 +185,7 @@ pub fn judge_and_keep(
     redirects: Redirects { input: test.input, output, errors },
   }
 
-  attempts = with Student = edit program { grading.grade(exercise, earlier.size) }
+  attempts = with Student = edit program { grading.grade(exercise, report.attempts_used(earlier)) }
   tasks.uncanceled(forever, () => {
     mark = marks.by_ending(exercise, attempts[attempts.size - 1]) else {
       printed = program.outputs.opened_as(output) else panic("a program that ran had its output")

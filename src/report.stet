@@ -8,6 +8,7 @@ import ./grading { Attempt, Attempts }
 import ./limit
 import ./report_spec
 import ./run { Ending, Times }
+import ./student
 import ./verdict { Trial }
 
 type Tenths = Decimal(1)
@@ -220,8 +221,8 @@ fn paragraphs(exercise: Exercise, attempts: Attempts, earlier: [Text] = []) -> L
   claim result[0] == report_spec.terms(exercise)
   claim every index in 0..earlier.size { result[index + 1] == earlier[index] }
   claim every index in 0..attempts.size {
-    number = earlier.size + index + 1
-    result[number] == describe_attempt(exercise, number, attempts[index])
+    number = attempts_used(earlier) + index + 1
+    result[earlier.size + index + 1] == describe_attempt(exercise, number, attempts[index])
   }
 
   claim result[earlier.size + attempts.size + 1] == conclusion(exercise, attempts)
@@ -229,7 +230,7 @@ fn paragraphs(exercise: Exercise, attempts: Attempts, earlier: [Text] = []) -> L
   var written: List<Text> = [terms(exercise)]
   written.extend(earlier)
   for index, attempt in attempts {
-    written.push(describe_attempt(exercise, earlier.size + index + 1, attempt))
+    written.push(describe_attempt(exercise, attempts_used(earlier) + index + 1, attempt))
   }
 
   written.push(conclusion(exercise, attempts))
@@ -253,4 +254,14 @@ pub fn attempts_in(report: Str) -> List<Text> {
   }
 
   found
+}
+
+fn counts_against_cap(paragraph: Str) -> Bool {
+  (_, some(reason)) = paragraph.cut_text("\n  Abandoned    ") else return true
+  not student.is_failure_to_start(reason)
+}
+
+// Every attempt in these paragraphs counts, unless its program couldn't be started.
+pub fn attempts_used(earlier: [Text]) -> Size {
+  earlier.count(paragraph => counts_against_cap(paragraph))
 }

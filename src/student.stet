@@ -59,8 +59,14 @@ fn as_connection(input: io.File) -> net.Conn {
   }
 }
 
-fn unable_to_start(cause: Str) -> Trouble {
-  Trouble { reason: "couldn't start the program: {cause}" }
+// Records keep these words, and resuming looks for them, even in an older grader's.
+const start_failed = "couldn't start the program: "
+const not_runnable = "the program is neither a binary nor a script with a #! line"
+
+fn unable_to_start(cause: Str) -> Trouble { Trouble { reason: "{start_failed}{cause}" } }
+
+pub fn is_failure_to_start(reason: Str) -> Bool {
+  reason.starts_with(start_failed) or reason == not_runnable
 }
 
 // In a tree, a keeper process stands above the program. It adopts the program's orphans, so their
@@ -78,9 +84,7 @@ fn Program.start(self, cpu: Int, input: io.File?) -> exec.Child {
 
   match exec.start(exec.any_command(@words), options) {
     :started(child) => child
-    :not_runnable => fail Trouble {
-      reason: "the program is neither a binary nor a script with a #! line",
-    }
+    :not_runnable => fail Trouble { reason: not_runnable }
     :failed(:canceled) => fail bench.interrupted()
     :failed(cause) => fail unable_to_start("{cause}")
   }

@@ -105,7 +105,7 @@ resumes 5 e.json {}/main
 table_is student,t,score "$latin,unable to judge," ann,passed,1
 recorded ann t "within time" passed
 [ "$(echo $(grep -o -e '^Attempt [0-9]*' -e Abandoned r/ann/t.txt))" = \
-  "Attempt 1 Abandoned Attempt 2" ] || fail "expected both attempts: $(cat r/ann/t.txt)"
+  "Attempt 1 Abandoned Attempt 1" ] || fail "expected both attempts: $(cat r/ann/t.txt)"
 
 # Graders that resume while another is at work wait their turn, so each program is run just once.
 new_class
