@@ -8,7 +8,8 @@ None.
 2. A slower calibration never gives me a shorter limit for the same exercise.
 3. My program is never run more often than the exercise allows, and every attempt is in the report.
    That holds however often a class is resumed, for the attempts that a record has.
-4. Time that I spent waiting for the machine never makes me too slow, or stuck.
+4. Time that I spent waiting for the machine never makes me too slow, or stuck. A wait for asynchronous
+   disk work counts as sleep.
 5. I'm never stopped for using the processor while I could still be within time, or borderline on a
    machine that has been busy so far.
 6. Nobody is within time unless their program finished, inside the scaled limit, even counting work

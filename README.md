@@ -61,7 +61,8 @@ Exit code 2 means that an option or a file couldn't be used, or the report could
 A run that's over the limit is repeated if its calibrations disagree, or if it used up to three times
 its limit on a busy machine. So is one that the machine didn't let finish. A repeat sees the files that
 the earlier attempt left, since the grader never clears a teacher's folder. The program's output and
-errors are discarded, unless `--output` and `--errors` name files for them.
+errors are discarded, unless `--output` and `--errors` name files for them. **Its input is empty unless
+there's an `--input`,** so `run ... < numbers` gives it nothing to read.
 
 Each attempt reads a fresh copy of the `--input` file, or in a class of the test's. So a program can seek
 in its input, and writing to /dev/stdin changes nothing but that copy. The copy needs room in $TMPDIR, or
@@ -107,6 +108,12 @@ returns from the end of each line, and then empty lines from the very end. The s
 passed. The last two results are undecided: they leave the student's score empty, and make the exit
 code 5 in place of 0.
 
+**`{}` isn't quoted,** so don't put it inside a shell's script, where a name such as `Bo Lee` or `O'Neil`
+would be read as code. Hand it to the shell as an argument, and write `"$1"` in the script:
+
+    fairlimit class sort.json --tests tests --students handins --results marks -- \
+      sh -c 'cd "$1" && python3 main.py' sh {}
+
 **Records.** The results folder has to be new, unless you resume. For appeals, it gets
 `STUDENT/TEST.txt`, which has the two names, the whole report, and a last line such as
 `Result: wrong answer at line 3`. Beside it, `TEST.out` and `TEST.err` keep the first 100,000 bytes of
@@ -123,6 +130,11 @@ command was refused before anything was run, or that a record or the table could
 The programs run in your working folder and with your rights, so a hostile one could read the answers
 or change the records. Names go into the table unaltered, and a spreadsheet may take one that begins
 with `=` for a formula.
+
+Three things can still cost a right program its marks:
+- The students share that working folder, so a scratch file that one leaves is there for the next.
+- A hand-in that vanishes during a class may be `failed`, which resuming keeps.
+- A byte-order mark, which some Windows editors add, is part of an answer. Save the tests without one.
 
 ## Resuming a class
     fairlimit class sort.json --tests tests --students handins --results marks --resume -- python3 {}
@@ -226,15 +238,16 @@ These are only tested:
   output files, starting and stopping programs, and handing what was measured on to be judged.
 - **Files and reports:** the exercise file, the checks on `--input`, `--output` and `--errors`, lining
   up a report's table, joining its paragraphs, and the other exit codes.
+- **Input:** that each attempt gets a whole copy of its own, and that the copy is removed.
 - **Judging a class:** finding and ordering the students and tests, the refusals, running the right
   student's program on the right input, and stopping at a signal.
 - **Answers:** the comparison, that the file it reads holds just the last attempt's output, and that a
   mismatch gives `wrong answer` rather than, say, `failed`.
 - **The class's table:** turning results and scores into lines of CSV, with the right words, with names
   quoted, and with each result under its test's name.
-- **Records:** finding one and its attempts, that each one written can be read back, cutting the kept
-  output, that judging one test leaves the others' files alone, and that graders take turns with a
-  results folder.
+- **Records:** finding one and its attempts, saying when none are left, that each one written can be
+  read back, cutting the kept output, that judging one test leaves the tests, the hand-ins and the other
+  records alone, and that graders take turns with a results folder.
 
 The ranges of the options and of the exercise file's values are checked when they're read.
 
@@ -250,7 +263,9 @@ only if a look catches the parent ignoring SIGCHLD, or catches a child that the 
 by two looks, while no other child of its own and no orphan is collected.
 
 On a crowded CPU, sleep in very brief children counts as waiting for the machine, so such a program
-may pass, or be too slow or unable to judge, when it's really stuck.
+may pass, or be too slow or unable to judge, when it's really stuck. With hundreds of threads, sleep can
+count as the machine's even on an idle CPU. A wait for asynchronous disk work, as in `io_getevents`, counts
+as sleep, so a busy disk can make such a program stuck waiting.
 
 How closely two workloads predict a given program's speed on other hardware is neither proved nor
 tested. Try a model solution on an old computer, and leave room in the limit.

@@ -1,5 +1,9 @@
 # Reviews
 
+Since these were written, bugs 1 to 3 have been fixed, and so have three of the owner's items: attempts
+whose program couldn't be started, other work making a program too slow, and writing to /dev/stdin. The
+owner has decided that the other findings stay as they are.
+
 ## 2027-01-08, at 0b7fb3a
 This looked hardest at `class` and `--resume`. These all behaved as described: odd, long and non-UTF-8
 names; records cut short; stale outputs that are links or pipes; a results folder reached through a
