@@ -1,7 +1,9 @@
 # Notes
 
 ## Open questions about the spec
-None.
+- **Should a busy run also be waited for longer?** Here it's given up on after the same wait for the
+  machine as any other. So an endless loop that gets under about a sixth of a CPU is stopped before it
+  has used three times its limit, and is unable to judge rather than too slow.
 
 ## Rules that must always hold
 1. I'm never marked too slow when the two calibrations around my run disagree beyond tolerance.
@@ -63,8 +65,7 @@ None.
   ending names that allowance, however else it ended, and names the output if it went over both.
 - The last attempt decides. A program that fails inside its limit, or can't be started, isn't repeated.
   But resuming a class tries the second kind again, since its result is undecided.
-- An attempt's number is one more than the number before it that count against the cap. So if an older
-  grader's record numbers three failed starts 1 to 3, they stay so, and the next attempt is 1.
+- If an older grader's record numbers three failed starts 1 to 3, they stay so, and the next attempt is 1.
 - After SIGINT, SIGTERM or SIGHUP, the attempts so far are reported, and the grader ends by that signal.
   The output files are still cut to the allowance.
 - `--input`, `--output` and `--errors` have to be ordinary files, and different from each other. An
@@ -82,7 +83,8 @@ None.
 - Names go into the table and the records byte for byte, even if they aren't UTF-8. A carriage return
   counts as a line break, and so is quoted.
 - A results folder is also refused if it is, holds or lies inside what a student's link leads to, or
-  holds a file that a test links to. A folder that's mounted in two places counts as two.
+  holds a file that a test links to. Links further inside a hand-in aren't followed, even for rule 16,
+  and a folder that's mounted in two places counts as two.
 - Any missing folders above a new results folder are made too.
 - A wrong answer's line is found after the empty lines at the end of each side have been dropped.
 - If a test's file can no longer be read when its turn comes, the result is unable to judge. If it's the

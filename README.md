@@ -158,7 +158,7 @@ Resuming gives no fresh attempts. Each one in a record counts against the cap, e
 interrupted, unless its program couldn't be started. That kind stays in the record, and the next attempt
 reuses its number. So after mistyping `python3`, just resume with the right command.
 
-**Otherwise, if the exercise, the command or a test's files have changed, use a new folder.** The grader doesn't
+**If the exercise, a working command or a test's files have changed, use a new folder.** The grader doesn't
 notice, and would mix the old results with the new.
 
 ## Runaway programs
