@@ -1,10 +1,5 @@
 # Notes
 
-## Open questions about the spec
-- **Should a busy run also be waited for longer?** Here it's given up on after the same wait for the
-  machine as any other. So an endless loop that gets under about a sixth of a CPU is stopped before it
-  has used three times its limit, and is unable to judge rather than too slow.
-
 ## Rules that must always hold
 1. I'm never marked too slow when the two calibrations around my run disagree beyond tolerance.
 2. A slower calibration never gives me a shorter limit for the same exercise.

@@ -267,5 +267,8 @@ may pass, or be too slow or unable to judge, when it's really stuck. With hundre
 count as the machine's even on an idle CPU. A wait for asynchronous disk work, as in `io_getevents`, counts
 as sleep, so a busy disk can make such a program stuck waiting.
 
+A run on a busy machine is waited for no longer than any other. So an endless loop that gets under about a
+sixth of a CPU is stopped before it has used three times its limit, and is unable to judge, not too slow.
+
 How closely two workloads predict a given program's speed on other hardware is neither proved nor
 tested. Try a model solution on an old computer, and leave room in the limit.
