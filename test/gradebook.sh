@@ -14,7 +14,7 @@ echo "1 1" > t/.old.in
 echo 'read a b; echo $((a + b))' > 's/Lee, "Al".sh'
 echo 'read a b; echo $((a * b)); echo oops >&2' > s/bo.sh
 echo 'exit 1' > s/.hidden
-graded 0 e.json sh {}
+graded 0 e.json -- sh {}
 table_is student,a,b,score '"Lee, ""Al"".sh",passed,passed,2' "bo.sh,passed,wrong answer,1"
 recorded 'Lee, "Al".sh' b "within time" passed
 recorded bo.sh b "within time" "wrong answer at line 1"
@@ -32,7 +32,7 @@ printf '1 2\n\n 3\n' > s/indent
 printf '1 2\n\n3\n4\n' > s/long
 printf '1 2 \t\n \n3\n \n\n' > s/loose
 printf '1 2\n\n' > s/short
-graded 0 e.json cat {}
+graded 0 e.json -- cat {}
 table_is student,t,score bare,passed,1 "gap,wrong answer,0" "indent,wrong answer,0" \
   "long,wrong answer,0" loose,passed,1 "short,wrong answer,0"
 for wrong in gap:2 indent:3 long:4 short:2; do
@@ -47,7 +47,7 @@ echo 'echo y; exit 1' > s/crash
 echo 'yes' > s/flood
 echo 'echo y; exec sleep 30' > s/nap
 echo 'echo y; while :; do :; done' > s/spin
-graded 0 tight.json sh {}
+graded 0 tight.json -- sh {}
 table_is student,t,score crash,failed,0 flood,failed,0 "nap,stuck waiting,0" "spin,too slow,0"
 recorded crash t "unable to judge" failed
 yes | head -c 100000 | cmp - r/flood/t.out
@@ -57,7 +57,7 @@ new_class
 for name in 2 10 10-b; do touch "t/$name.in" "t/$name.out"; done
 mkdir s/ann
 echo 'int main(void) { return 0; }' > s/ann/main.c
-graded 5 e.json {}/main
+graded 5 e.json -- {}/main
 table_is student,10,10-b,2,score "ann,unable to judge,unable to judge,unable to judge,"
 recorded ann 2 "unable to judge" "unable to judge"
 cmp /dev/null r/ann/2.out
@@ -70,7 +70,7 @@ yes yes | head -n 30000 > t/t.out
 mkdir s/exact s/late
 echo 'yes yes | head -n 30000' > s/exact/main.sh
 echo 'yes yes | head -n 29999; echo no' > s/late/main.sh
-graded 0 e.json sh {}/main.sh
+graded 0 e.json -- sh {}/main.sh
 table_is student,t,score exact,passed,1 "late,wrong answer,0"
 recorded late t "within time" "wrong answer at line 30000"
 for student in exact late; do head -c 100000 t/t.out | cmp - "r/$student/t.out"; done

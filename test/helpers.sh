@@ -6,9 +6,10 @@ exercise() {
   "$PROGRAM" new "$@" --memory 0 --tolerance 100 --attempts 8
 }
 
+# fail MESSAGE also shows what the grader last printed.
 fail() {
   echo "$1"
-  cat report
+  cat report complaints
   exit 1
 }
 
@@ -26,14 +27,57 @@ eventually() {
   fail "this never came true: $*"
 }
 
-# judged CODE VERDICT ARGUMENT... leaves the report in ./report. That has to be all that's printed.
+# state PATH... prints what would show that a file, or anything in a folder, had been created,
+# written to or replaced.
+state() {
+  local path
+  stat -c '%n %i %a %y %z' "$@"
+  for path; do
+    if [ -d "$path" ]; then ls -AliR --full-time "$path"; else cksum "$path"; fi
+  done
+}
+
+# exits_with CODE COMMAND...
+exits_with() {
+  local expected="$1" code=0
+  shift
+  "$@" || code=$?
+  [ "$code" = "$expected" ] || fail "$*: exited with $code, expected $expected"
+}
+
+# fairlimit ARGUMENT... leaves the grader's output in ./report, and its errors in ./complaints.
+fairlimit() {
+  "$PROGRAM" "$@" > report 2> complaints
+}
+
+# complained TEXT
+complained() {
+  grep -qF -e "$1" complaints || fail "the grader didn't complain of: $1"
+}
+
+# quietly CODE ARGUMENT... expects that exit code from the grader, and no complaint.
+quietly() {
+  local expected="$1"
+  shift
+  exits_with "$expected" fairlimit "$@"
+  [ ! -s complaints ] || fail "$*: the grader complained"
+}
+
+# refused COMPLAINT ARGUMENT... expects exit code 2, and no report or table.
+refused() {
+  local complaint="$1"
+  shift
+  exits_with 2 fairlimit "$@"
+  [ ! -s report ] || fail "$*: something was printed"
+  complained "$complaint"
+}
+
+# judged CODE VERDICT ARGUMENT... is for the run command.
 judged() {
-  expected="$1 Verdict: $2"
+  local expected="$1" verdict="$2"
   shift 2
-  code=0
-  "$PROGRAM" run "$@" > report 2> complaints || code=$?
-  [ ! -s complaints ] || fail "$*: the grader complained: $(cat complaints)"
-  [ "$code $(tail -n 1 report)" = "$expected" ] || fail "$*: exited with $code, expected $expected"
+  quietly "$expected" run "$@"
+  [ "$(tail -n 1 report)" = "Verdict: $verdict" ] || fail "$*: expected $verdict"
 }
 
 # reported PATTERN
@@ -61,23 +105,12 @@ table_is() {
   printf '%s\n' "$@" | cmp -s - report || fail "expected the table: $*"
 }
 
-# graded CODE EXERCISE WORD... leaves the table in ./report, and the records in ./r.
+# graded CODE ARGUMENT... is for the class command. It grades ./s on ./t, with the records in ./r.
 graded() {
-  expected=$1
-  file=$2
-  shift 2
-  code=0
-  "$PROGRAM" class "$file" --tests t --students s --results r ${options:-} -- "$@" > report \
-    2> complaints || code=$?
-  [ ! -s complaints ] || fail "$*: the grader complained: $(cat complaints)"
-  [ "$code" = "$expected" ] || fail "$*: exited with $code, expected $expected"
+  local expected="$1"
+  shift
+  quietly "$expected" class --tests t --students s --results r "$@"
 }
-
-# resumes CODE EXERCISE WORD... is like graded, for the class that's in ./r already.
-resumes() (
-  options=--resume
-  graded "$@"
-)
 
 # recorded STUDENT TEST VERDICT RESULT
 recorded() {

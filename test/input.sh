@@ -10,23 +10,18 @@ echo "3 5" > t/a.in; echo 8 > t/a.out
 echo 'read a b; echo $((a + b))' | tee s/ann > s/cy
 echo 'read a b; echo "Sum: $((a + b))" > /dev/stdin; exit 0' > s/bo
 echo 'echo 8; kill -TERM $$' > s/di
-graded 0 e.json sh {}
+graded 0 e.json -- sh {}
 table_is student,a,score ann,passed,1 "bo,wrong answer,0" cy,passed,1 di,failed,0
 echo "3 5" | cmp - t/a.in
 
 # However a program gets at its input, the file is left as it was, and so is the temporary folder.
 mkdir temp
 export TMPDIR="$PWD/temp"
-state() {
-  stat -c '%i %a %y %z' t/a.in
-  cat t/a.in
-  ls -A temp
-}
-before=$(state)
+before=$(state t/a.in; ls -A temp)
 for name in /dev/stdin /dev/fd/0 /proc/self/fd/0; do
   for slip in "echo x >" "echo x >>" "echo x 1<>" "truncate -s 1" "chmod 0"; do
     judged 0 "within time" e.json --input t/a.in -- sh -c "$slip $name; exit 0"
-    [ "$(state)" = "$before" ] || fail "$slip $name: the files were changed"
+    [ "$(state t/a.in; ls -A temp)" = "$before" ] || fail "$slip $name: the files were changed"
   done
 done
 

@@ -99,6 +99,6 @@ wait "$grader" || code=$?
 table_is student,x,y,score 0,passed,passed,2 a,passed,passed,2 "b,unable to judge,not run," \
   "c,not run,failed,"
 echo 'echo yes' > s/b
-resumes 0 sort.json sh {}
+graded 0 sort.json --resume -- sh {}
 table_is student,x,y,score 0,passed,passed,2 a,passed,passed,2 b,passed,passed,2 c,passed,failed,1
 [ "$(grep -c '^Attempt' r/b/x.txt) $(cat r/b/x.out)" = "3 yes" ] || fail "expected three attempts"

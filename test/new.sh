@@ -1,6 +1,7 @@
 #!/bin/sh
 # Makes an exercise with the built program, which has to time the real workloads.
 set -eu
+. "$(dirname "$0")/helpers.sh"
 
 # has FILE TERM...
 has() {
@@ -26,8 +27,5 @@ done
 
 # An exercise that may have been handed out isn't replaced.
 cp sort.json handed-out.json
-code=0
-"$PROGRAM" new sort.json --limit 9s --memory 30 --tolerance 100 2> err || code=$?
-[ "$code" = 2 ]
-grep -q exists err
+refused exists new sort.json --limit 9s --memory 30 --tolerance 100
 cmp sort.json handed-out.json

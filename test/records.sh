@@ -11,20 +11,12 @@ one_test() {
   echo y > t/t.out
 }
 
-# stopped CULPRIT [RESULTS]
-stopped() {
-  code=0
-  "$PROGRAM" class e.json --tests t --students s --results "${2:-r}" -- sh {} > report \
-    2> complaints || code=$?
-  [ "$code" = 2 ] && grep -q "$1" complaints || fail "exited with $code: $(cat complaints)"
-}
-
 # Any name that Linux allows is a student's name.
 one_test
 latin=$(printf 'Jos\351')
 longest=$(printf '%0255d' 0)
 for name in "$latin" "$longest" "$(printf 'a\nb')" -x {}; do echo 'echo y' > "s/$name"; done
-graded 0 e.json sh {}
+graded 0 e.json -- sh {}
 table_is student,t,score -x,passed,1 "$longest,passed,1" "$latin,passed,1" '"a' 'b",passed,1' \
   {},passed,1
 recorded "$latin" t "within time" passed
@@ -35,7 +27,7 @@ echo 'echo y; rm r/tidy/t.out' > s/tidy
 echo 'ln -f t/t.out r/sly/t.out' > s/sly
 echo 'printf y; head -c 99999999 /dev/zero | tr -c " " " "' > s/wide
 echo 'echo y; yes "" | head -n 99999997; printf n' > s/wordy
-graded 0 e.json sh {}
+graded 0 e.json -- sh {}
 table_is student,t,score "sly,wrong answer,0" tidy,passed,1 wide,passed,1 "wordy,wrong answer,0"
 recorded wordy t "within time" "wrong answer at line 2"
 
@@ -43,7 +35,8 @@ recorded wordy t "within time" "wrong answer at line 2"
 one_test
 echo 'echo y' | tee s/a > s/c
 echo 'echo y; mkdir r/b/t.txt' > s/b
-stopped r/b/t.txt
+exits_with 2 fairlimit class e.json --tests t --students s --results r -- sh {}
+complained r/b/t.txt
 table_is student,t,score a,passed,1
 [ ! -e r/c ]
 
@@ -51,20 +44,19 @@ table_is student,t,score a,passed,1
 one_test
 echo 'echo y' > s/a
 ln -s nowhere link
-stopped link link
+refused link class e.json --tests t --students s --results link -- sh {}
 mkfifo t/pipe.in
 : > t/pipe.out
-stopped t/pipe.in
-[ ! -e r ] && [ ! -e nowhere ] && [ ! -s report ] || fail "a refusal left something behind"
+refused t/pipe.in class e.json --tests t --students s --results r -- sh {}
+[ ! -e r ] && [ ! -e nowhere ] || fail "a refusal left something behind"
 rm t/pipe.*
 
 # Only one of several graders that start together gets the results folder.
 for grader in 1 2 3 4; do
   (
-    code=0
-    "$PROGRAM" class e.json --tests t --students s --results r -- sh {} >> tables \
-      2> /dev/null || code=$?
-    echo "$code" >> codes
+    set +e
+    "$PROGRAM" class e.json --tests t --students s --results r -- sh {} >> tables 2> /dev/null
+    echo $? >> codes
   ) &
 done
 wait

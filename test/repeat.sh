@@ -22,7 +22,7 @@ new_class
 echo right > t/t.out
 echo 'first=right repeat=' > s/fades
 echo 'first=mistaken repeat=right' > s/mends
-graded 0 short.json sh -c '
+graded 0 short.json -- sh -c '
   . "$0"
   if [ -e "$0.ran" ]; then printf %s "$repeat"; exit; fi
   echo "$first" | tee "$0.ran"

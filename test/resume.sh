@@ -6,20 +6,9 @@ set -eu
 exercise e.json --limit 5s
 exercise tight.json --limit 400ms --wait 300ms
 
-# state PATH... prints what would show that one had been written to or replaced.
-state() {
-  stat -c '%n %i %y %z' "$@"
-  for path in "$@"; do [ -d "$path" ] || cksum "$path"; done
-}
-
-# refused CULPRIT OPTION...
-refused() {
-  culprit=$1
-  shift
-  code=0
-  "$PROGRAM" class e.json --tests t --students s "$@" -- sh {} > report 2> complaints || code=$?
-  [ "$code" = 2 ] && [ ! -s report ] && grep -q "$culprit" complaints ||
-    fail "$*: exited with $code: $(cat complaints)"
+# cannot_resume RESULTS CULPRIT
+cannot_resume() {
+  refused "$2" class e.json --tests t --students s --results "$1" --resume -- sh {}
 }
 
 add='read a b; echo $((a + b))'
@@ -28,7 +17,7 @@ echo "3 5" > t/a.in; echo 8 > t/a.out
 echo "$add" > s/ann
 echo 'read a b; echo $((a * b))' > s/bo
 echo 'exit 1' > s/cy
-graded 0 e.json sh {}
+graded 0 e.json -- sh {}
 table_is student,a,score ann,passed,1 "bo,wrong answer,0" cy,failed,0
 first=$(echo r/*/*)
 state $first > first_state
@@ -38,13 +27,13 @@ mv s early
 mkdir s
 echo "$add" | tee s/al s/bo > s/cy
 echo 'exit 1' > s/ann
-resumes 0 e.json sh {}
+graded 0 e.json --resume -- sh {}
 table_is student,a,score al,passed,1 ann,passed,1 "bo,wrong answer,0" cy,failed,0
 recorded al a "within time" passed
 
 # A new test is taken by everyone.
 echo "1 6" > t/b.in; echo 7 > t/b.out
-resumes 0 e.json sh {}
+graded 0 e.json --resume -- sh {}
 table_is student,a,b,score al,passed,passed,2 ann,passed,failed,1 "bo,wrong answer,passed,1" \
   cy,failed,passed,1
 
@@ -53,22 +42,22 @@ rm -r s t/b.*
 mv early s
 echo damaged | tee r/al/a.txt > r/ann/b.txt
 state r r/* r/*/* > whole_state
-resumes 0 e.json touch ran {}
+graded 0 e.json --resume -- touch ran {}
 table_is student,a,score ann,passed,1 "bo,wrong answer,0" cy,failed,0
 [ ! -e ran ] || fail "a program was run"
-refused exists --results r
+refused exists class e.json --tests t --students s --results r -- sh {}
 state r r/* r/*/* | cmp - whole_state
 state $first | cmp - first_state
 
 # A refusal comes before anything is made or run, and a pipe doesn't hold it up.
-refused marks --results marks --resume
+cannot_resume marks marks
 [ ! -e marks ]
 rm -r r/ann
 printf 'Student: bo\nTest: a\n' > r/bo/a.txt
-refused r/bo/a.txt --results r --resume
+cannot_resume r r/bo/a.txt
 rm r/bo/a.txt
 mkfifo r/bo/a.txt
-refused r/bo/a.txt --results r --resume
+cannot_resume r r/bo/a.txt
 [ ! -e r/ann ]
 
 # Output files with no record are replaced, and what they're linked to is left alone.
@@ -77,7 +66,7 @@ ln t/a.out r/bo/a.out
 ln -s ../../t/a.in r/bo/a.err
 echo 8 > r/cy/a.out
 echo true > s/cy
-resumes 0 e.json sh {}
+graded 0 e.json --resume -- sh {}
 table_is student,a,score ann,passed,1 "bo,wrong answer,0" "cy,wrong answer,0"
 [ "$(echo $(cat t/a.in t/a.out r/bo/a.out r/bo/a.err r/cy/a.out))" = "3 5 8 15" ]
 
@@ -86,11 +75,11 @@ new_class
 for name in x y; do : > "t/$name.in"; echo yes > "t/$name.out"; done
 echo 'exec sleep 30' > s/nap
 echo 'while :; do :; done' > s/spin
-graded 0 tight.json sh {}
+graded 0 tight.json -- sh {}
 table_is student,x,y,score "nap,stuck waiting,stuck waiting,0" "spin,too slow,too slow,0"
 echo 'echo yes' | tee s/nap > s/spin
 rm r/spin/y.txt r/spin/y.out r/spin/y.err
-resumes 0 tight.json sh {}
+graded 0 tight.json --resume -- sh {}
 table_is student,x,y,score "nap,stuck waiting,stuck waiting,0" "spin,too slow,passed,1"
 
 # An undecided test is taken up again, and its record keeps the earlier attempt.
@@ -98,10 +87,10 @@ new_class
 touch t/t.in t/t.out
 latin=$(printf 'Jos\351')
 mkdir "s/$latin" s/ann
-graded 5 e.json {}/main
+graded 5 e.json -- {}/main
 printf '#!/bin/sh\n' > s/ann/main
 chmod +x s/ann/main
-resumes 5 e.json {}/main
+graded 5 e.json --resume -- {}/main
 table_is student,t,score "$latin,unable to judge," ann,passed,1
 recorded ann t "within time" passed
 [ "$(echo $(grep -o -e '^Attempt [0-9]*' -e Abandoned r/ann/t.txt))" = \
@@ -131,9 +120,9 @@ done
 new_class
 echo "3 5" > t/a.in; echo 8 > t/a.out
 echo "$add" > s/ann
-graded 5 once.json no-such-shell {}
+graded 5 once.json -- no-such-shell {}
 table_is student,a,score "ann,unable to judge,"
-resumes 0 once.json sh {}
+graded 0 once.json --resume -- sh {}
 table_is student,a,score ann,passed,1
 [ "$(echo $(grep -o -e '^Attempt [^,]*' -e "couldn't start" r/ann/a.txt))" = \
   "Attempt 1 of at most 1 couldn't start Attempt 1 of at most 1" ] ||
@@ -159,10 +148,7 @@ Verdict: unable to judge
 Result: unable to judge
 END
 state r r/* r/*/* > whole_state
-code=0
-"$PROGRAM" class once.json --tests t --students s --results r --resume -- sh {} > report \
-  2> complaints || code=$?
-[ "$code $(cat complaints)" = "5 fairlimit: r/ann/a.txt: no attempts left" ] ||
-  fail "exited with $code: $(cat complaints)"
+exits_with 5 fairlimit class once.json --tests t --students s --results r --resume -- sh {}
+[ "$(cat complaints)" = "fairlimit: r/ann/a.txt: no attempts left" ] || fail "expected one notice"
 table_is student,a,score "ann,unable to judge,"
 state r r/* r/*/* | cmp - whole_state

@@ -40,7 +40,7 @@ for how in "TERM 143 0" "TERM 143 0.02" "HUP 129 0.02"; do
   shut_down $how class e.json --tests t --students s --results r -- sh {}
   table_is student,a,score "ann,unable to judge,"
   echo 'sleep 1 && echo 8' > s/ann
-  resumes 0 e.json sh {}
+  graded 0 e.json --resume -- sh {}
   table_is student,a,score ann,passed,1
 
   shut_down $how run e.json -- sh s/ann

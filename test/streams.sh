@@ -5,42 +5,39 @@ set -eu
 
 exercise sort.json --limit 1s
 
-# refused COMPLAINT OPTION...
-refused() {
+# never_run COMPLAINT OPTION... expects the options to be refused before the program is run.
+never_run() {
   complaint=$1
   shift
-  code=0
-  "$PROGRAM" run sort.json "$@" -- touch ran > report 2> complaints || code=$?
-  [ "$code" = 2 ] || fail "$*: exited with $code"
-  [ ! -e ran ] && [ ! -s report ] || fail "$*: the program was judged"
-  grep -q "$complaint" complaints || fail "$*: $(cat complaints)"
+  refused "$complaint" run sort.json "$@" -- touch ran
+  [ ! -e ran ] || fail "$*: the program was run"
 }
 
 # A repeat couldn't use a pipe again.
 mkfifo pipe
 for option in --input --output --errors; do
-  refused "has to be an ordinary file" "$option" pipe
+  never_run "has to be an ordinary file" "$option" pipe
 done
 
 # Links give a file two names before it exists.
 ln -s . here
-refused "needs a file of its own" --output new --errors here/new
+never_run "needs a file of its own" --output new --errors here/new
 [ ! -e new ]
 ln -s target link
-refused "needs a file of its own" --output target --errors link
+never_run "needs a file of its own" --output target --errors link
 [ ! -e target ]
-refused "needs a file of its own" --output link --errors target
+never_run "needs a file of its own" --output link --errors target
 [ -L link ]
 
 # A program that wrote in its own report could add a verdict to it.
-refused "needs a file of its own" --output report
-refused "needs a file of its own" --output /dev/stdout
-refused "needs a file of its own" --errors /dev/stderr
+never_run "needs a file of its own" --output report
+never_run "needs a file of its own" --output /dev/stdout
+never_run "needs a file of its own" --errors /dev/stderr
 
 # The grader can open these, but can't start a program with them.
 for option in --output --errors; do
   for name in /dev/fd/3 /proc/self/fd/3; do
-    refused "one of the grader's descriptors" "$option" "$name" 3> third
+    never_run "one of the grader's descriptors" "$option" "$name" 3> third
   done
 done
 
@@ -53,11 +50,8 @@ for option in --output --errors; do
   for name in given "$PWD/given" here/given soft hard; do
     for use in "given -- true" "sort.json --input given -- true" "sort.json -- ./given" \
       "sort.json -- sh given" "sort.json -- cat -- here/given" "sort.json -- cat soft"; do
-      code=0
-      "$PROGRAM" run "$option" "$name" $use > report 2> complaints || code=$?
+      refused "needs a file of its own" run "$option" "$name" $use
       cmp -s sort.json given || fail "$option $name $use: the file was written over"
-      [ "$code" = 2 ] || fail "$option $name $use: exited with $code"
-      grep -q "needs a file of its own" complaints || fail "$option $name $use: $(cat complaints)"
     done
   done
 done
