@@ -18,6 +18,21 @@ allowed_cpus() {
     perl -ne 'print "$_\n" for map { /(\d+)-?(\d*)/; $1 .. ($2 || $1) } split /,/'
 }
 
+# keep_to_cpus CPU... confines this script, and all that it starts from now on.
+keep_to_cpus() {
+  taskset -cp "$(echo "$@" | tr ' ' ,)" $$ > /dev/null
+}
+
+# start_other_work COUNT starts that many endless loops, which last as long as the script does.
+start_other_work() {
+  local loops=""
+  for _ in $(seq "$1"); do
+    timeout 300 sh -c 'while :; do :; done' &
+    loops="$loops $!"
+  done
+  trap "kill $loops" EXIT
+}
+
 # Waits for up to 30 s until a command succeeds.
 eventually() {
   for _ in $(seq 300); do
@@ -55,12 +70,34 @@ complained() {
   grep -qF -e "$1" complaints || fail "the grader didn't complain of: $1"
 }
 
+no_complaints() {
+  [ ! -s complaints ] || fail "the grader complained"
+}
+
+# start_grader FILE ARGUMENT... is like fairlimit, but returns once a program has written to FILE.
+# The grader goes on in the background, and $grader is its ID.
+start_grader() {
+  local sign="$1"
+  shift
+  rm -f "$sign"
+  # A shell's background jobs would ignore SIGINT, and under nohup they'd ignore SIGHUP.
+  perl -e '$SIG{$_} = "DEFAULT" for qw(INT HUP); exec @ARGV' "$PROGRAM" "$@" > report 2> complaints &
+  grader=$!
+  eventually test -s "$sign"
+}
+
+# signal_grader SIGNAL CODE sends the signal, and expects that grader to end with the exit code.
+signal_grader() {
+  kill "-$1" "$grader"
+  exits_with "$2" wait "$grader"
+}
+
 # quietly CODE ARGUMENT... expects that exit code from the grader, and no complaint.
 quietly() {
   local expected="$1"
   shift
   exits_with "$expected" fairlimit "$@"
-  [ ! -s complaints ] || fail "$*: the grader complained"
+  no_complaints
 }
 
 # refused COMPLAINT ARGUMENT... expects exit code 2, and no report or table.

@@ -7,18 +7,10 @@ exercise sort.json --limit 10s --wait 60s --max-output 1 --max-ram 50
 
 # interrupt SIGNAL CODE
 interrupt() {
-  rm -f child
-  # A shell's background jobs would ignore SIGINT.
-  perl -e '$SIG{$_} = "DEFAULT" for qw(INT HUP); exec @ARGV' \
-    "$PROGRAM" run sort.json -- sh -c 'sleep 60 & echo $! > child; wait' > report 2> complaints &
-  grader=$!
-  eventually test -s child
-  kill "-$1" "$grader"
-  code=0
-  wait "$grader" || code=$?
-  [ "$code" = "$2" ] || fail "$1 gave exit code $code"
+  start_grader child run sort.json -- sh -c 'sleep 60 & echo $! > child; wait'
+  signal_grader "$1" "$2"
   eventually test ! -e "/proc/$(cat child)"
-  [ ! -s complaints ] || fail "$1: the grader complained: $(cat complaints)"
+  no_complaints
 }
 
 for signal in "TERM 143" "INT 130" "HUP 129"; do
@@ -33,32 +25,28 @@ interrupt KILL 137
 
 # unwatched SCRIPT runs it while the grader is suspended, until it has made the file ./finished.
 unwatched() {
-  rm -f started go finished
-  "$PROGRAM" run sort.json --output long -- sh -c "
-    touch started; until [ -e go ]; do sleep 0.05; done; $1" > report &
-  grader=$!
-  eventually test -e started
+  rm -f go finished
+  start_grader started run sort.json --output long -- sh -c "
+    echo > started; until [ -e go ]; do sleep 0.05; done; $1"
   kill -STOP "$grader"
   touch go
   eventually test -e finished
 }
 
-# resumed CODE
-resumed() {
-  kill -CONT "$grader"
-  code=0
-  wait "$grader" || code=$?
-  [ "$code $(wc -c < long)" = "$1 1000000" ] || fail "exit code $code, and $(wc -c < long) bytes"
+# wakes_and_cuts CODE lets that grader go on, and expects it to cut the output to the allowance.
+wakes_and_cuts() {
+  signal_grader CONT "$1"
+  [ "$(wc -c < long)" = 1000000 ] || fail "$(wc -c < long) bytes were kept"
 }
 
 # Output is cut even if the attempt is abandoned.
 unwatched 'head -c 2000000 /dev/zero; touch finished; while :; do echo more; done'
 kill -TERM "$grader"
-resumed 143
+wakes_and_cuts 143
 
 # If a program has gone over both allowances, it's the output that's named.
 unwatched "head -c 2000000 /dev/zero; perl -e '\$held = 1 x 6e7; system q(touch finished); sleep 60'"
-resumed 5
+wakes_and_cuts 5
 reported "wrote more than the 1 MB allowed"
 
 # A class prints each row as it's done, and after a signal it begins no more tests.
@@ -66,18 +54,12 @@ new_class
 for name in x y; do : > "t/$name.in"; echo yes > "t/$name.out"; done
 echo 'echo yes' | tee s/a > s/c
 echo 'echo begun; echo $$ > child; exec sleep 30' > s/b
-for signal in INT:130 TERM:143 HUP:129; do
-  rm -rf child r
-  perl -e '$SIG{$_} = "DEFAULT" for qw(INT HUP); exec @ARGV' \
-    "$PROGRAM" class sort.json --tests t --students s --results r -- sh {} > report 2> complaints &
-  grader=$!
-  eventually test -s child
+for signal in "INT 130" "TERM 143" "HUP 129"; do
+  rm -rf r
+  start_grader child class sort.json --tests t --students s --results r -- sh {}
   table_is student,x,y,score a,passed,passed,2
-  kill "-${signal%:*}" "$grader"
-  code=0
-  wait "$grader" || code=$?
-  [ "$code" = "${signal#*:}" ] || fail "$signal: the class gave exit code $code"
-  [ ! -s complaints ] || fail "$signal: the grader complained: $(cat complaints)"
+  signal_grader $signal
+  no_complaints
   table_is student,x,y,score a,passed,passed,2 "b,unable to judge,not run," "c,not run,not run,"
   recorded b x "unable to judge" "unable to judge"
   [ "$(grep -c '^Attempt' r/b/x.txt) $(cat r/b/x.out)" = "1 begun" ] || fail "expected one attempt"
@@ -85,17 +67,11 @@ for signal in INT:130 TERM:143 HUP:129; do
 done
 
 # A resumed class shows the recorded results after a signal too, and can then be finished.
-rm child
 echo 'echo yes' > s/0
 mkdir r/c
 printf 'Student: c\nTest: y\nResult: failed\n' > r/c/y.txt
-"$PROGRAM" class sort.json --tests t --students s --results r --resume -- sh {} > report &
-grader=$!
-eventually test -s child
-kill -TERM "$grader"
-code=0
-wait "$grader" || code=$?
-[ "$code" = 143 ] || fail "the resumed class gave exit code $code"
+start_grader child class sort.json --tests t --students s --results r --resume -- sh {}
+signal_grader TERM 143
 table_is student,x,y,score 0,passed,passed,2 a,passed,passed,2 "b,unable to judge,not run," \
   "c,not run,failed,"
 echo 'echo yes' > s/b

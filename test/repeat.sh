@@ -3,18 +3,12 @@
 set -eu
 . "$(dirname "$0")/helpers.sh"
 
-# This takes the last CPU, since crowded.sh has the first.
-cpu=$(sed -n 's/^Cpus_allowed_list.*[^0-9]//p' /proc/self/status)
-taskset -cp "$cpu" $$ > /dev/null
+# This takes the last CPU, since busy.sh has the first.
+keep_to_cpus "$(allowed_cpus | tail -n 1)"
 
 exercise short.json --limit 100ms
 
-hogs=""
-trap 'kill $hogs' EXIT
-for _ in 1 2 3; do
-  timeout 300 sh -c 'while :; do :; done' &
-  hogs="$hogs $!"
-done
+start_other_work 3
 
 # Each first attempt gives way to the other work until it's given up on.
 new_class

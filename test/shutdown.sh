@@ -3,9 +3,8 @@
 set -eu
 . "$(dirname "$0")/helpers.sh"
 
-# This takes the second CPU if there is one, since other scripts crowd the first and the last.
-cpu=$(allowed_cpus | head -n 2 | tail -n 1)
-taskset -cp "$cpu" $$ > /dev/null
+# This takes the second CPU if there is one, since other scripts keep the first and the last busy.
+keep_to_cpus "$(allowed_cpus | head -n 2 | tail -n 1)"
 
 exercise e.json --limit 5s --wait 60s
 
@@ -20,17 +19,12 @@ descendants() {
 shut_down() {
   signal=$1 expected=$2 delay=$3
   shift 3
-  rm -f asleep
-  echo ': > asleep; sleep 30 && echo 8' > s/ann
-  perl -e '$SIG{HUP} = "DEFAULT"; exec @ARGV' "$PROGRAM" "$@" > report &
-  grader=$!
-  eventually test -e asleep
+  echo 'echo > asleep; sleep 30 && echo 8' > s/ann
+  start_grader asleep "$@"
   perl -e '($signal, $delay, $grader, @rest) = @ARGV;
     kill $signal, @rest; select undef, undef, undef, $delay; kill $signal, $grader' \
     "$signal" "$delay" "$grader" $(descendants "$grader")
-  code=0
-  wait "$grader" || code=$?
-  [ "$code" = "$expected" ] || fail "$signal after $delay s gave exit code $code"
+  exits_with "$expected" wait "$grader"
 }
 
 new_class

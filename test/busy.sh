@@ -3,19 +3,13 @@
 set -eu
 . "$(dirname "$0")/helpers.sh"
 
-cpu=$(sed -n 's/^Cpus_allowed_list:[^0-9]*\([0-9]*\).*/\1/p' /proc/self/status)
-taskset -cp "$cpu" $$ > /dev/null
+keep_to_cpus "$(allowed_cpus | head -n 1)"
 
 exercise long.json --limit 1s --wait 100ms
 exercise short.json --limit 100ms
 exercise naps.json --limit 3s --wait 1s
 
-hogs=""
-trap 'kill $hogs' EXIT
-for _ in 1 2 3 4 5 6 7 8 9; do
-  timeout 300 sh -c 'while :; do :; done' &
-  hogs="$hogs $!"
-done
+start_other_work 9
 
 # This uses 0.3 s of processor time, which takes about 3 s here. It's neither too slow nor stuck.
 judged 0 "within time" long.json -- sh -c '
