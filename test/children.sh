@@ -7,11 +7,16 @@ brood="$(dirname "$0")/brood.pl"
 exercise short.json --limit 200ms
 exercise long.json --limit 60s
 
-# Each of these would do 3 s of work, and is stopped before it has.
+# Each of these would do 3 s of work, and is stopped before it has. They keep off the first CPU if
+# there's another, since busy.sh swamps it, and there they'd be stopped for their wait instead.
+all_cpus=$(allowed_cpus)
+other_cpus=$(allowed_cpus | tail -n +2)
+keep_to_cpus ${other_cpus:-$all_cpus}
 for how in waited zombies; do
   judged 3 "too slow" short.json -- perl "$brood" "$how" 600 5
   reported "stopped, well past the limit"
 done
+keep_to_cpus $all_cpus
 
 # The kernel drops these children's time, but enough of it is seen.
 for how in ignored nocldwait; do
