@@ -1,11 +1,10 @@
 import ./bench
 import ./run { Ending, Run, Times }
-import ./samples { ran, sorting, stopped_asleep, timed }
+import ./samples { ran, sorting, steady, stopped_asleep, unsteady }
 
 // The limit is 2 s.
 fn mark_of(run: Run, is_steady: Bool = true) -> Mark? {
-  after = if is_steady { timed(5000, 8000) } else { timed(9000, 8000) }
-  by_ending(sorting(), :measured(0, verdict.Trial { before: timed(5000, 8000), run, after }))
+  by_ending(sorting(), :measured(0, if is_steady { steady(run) } else { unsteady(run) }))
 }
 
 test "only a run that's within time is marked by its answer" {

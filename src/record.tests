@@ -1,8 +1,7 @@
 import exec { FakeExec, FakeStreams, Script, Scripts }
 import sim
 import unix { FakeProcess, Process, ProcessControl }
-import ./samples { FakeBench, bare_proc, ran, sorting, timed }
-import ./verdict { Trial }
+import ./samples { FakeBench, bare_proc, ran, sorting, steady, timed, unsteady }
 import ./bench { Bench }
 
 with Bench = FakeBench { calibrations: [timed(5000, 8000)] },
@@ -54,7 +53,7 @@ test "a record has the names, the whole report and the result" {
   )
   expect sit("1\n2\n", act: () => print(printed)) == mark
 
-  trial = Trial { before: timed(5000, 8000), run: ran(1000), after: timed(5000, 8000) }
+  trial = steady(ran(1000))
   expect io.read_text("r/ann/a.txt")
     == "Student: ann\nTest: a\n{report.write(sorting(), [:measured(0, trial)])}Result: {words}\n"
   expect (io.read_text("r/ann/a.out"), io.read_text("r/ann/a.err")) == (printed, "")
@@ -99,7 +98,7 @@ test "a record keeps the earlier attempts, and only those that are left are made
   expect sit("", 9000, earlier, () => {}) == :unable_to_judge
   expect Exec.calls.size == 2
 
-  trial = Trial { before: timed(5000, 8000), run: ran(9000), after: timed(9000, 8000) }
+  trial = unsteady(ran(9000))
   whole = report.write(sorting(), [
     :abandoned(bench.interrupted()),
     :measured(0, trial),

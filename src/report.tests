@@ -1,6 +1,6 @@
 import ./bench
 import ./run { Run }
-import ./samples { ran, sorting, stopped_asleep, timed }
+import ./samples { ran, sorting, steady, stopped_asleep, timed }
 
 test "a report shows each attempt's arithmetic" {
   disturbed = Trial {
@@ -9,8 +9,8 @@ test "a report shows each attempt's arithmetic" {
     after: timed(10_200, 18_000),
   }
 
-  steady = Trial { before: timed(10_000, 12_001), run: ran(3600, 15), after: timed(10_100, 11_900) }
-  expect write(sorting(), [:measured(2, disturbed), :measured(0, steady)]) == """
+  repeat = Trial { before: timed(10_000, 12_001), run: ran(3600, 15), after: timed(10_100, 11_900) }
+  expect write(sorting(), [:measured(2, disturbed), :measured(0, repeat)]) == """
     Teacher's limit: 2.000 s on the processor
     Mix: 70% calculation, 30% memory work
     Sleep allowed: 5.000 s
@@ -47,9 +47,7 @@ test "a report shows each attempt's arithmetic" {
     """
 }
 
-fn on_teachers_computer(run: Run) -> Attempt {
-  :measured(0, Trial { before: timed(5000, 8000), run, after: timed(5000, 8000) })
-}
+fn on_teachers_computer(run: Run) -> Attempt { :measured(0, steady(run)) }
 
 test "a report says how the run ended, and why it got its verdict" {
   (run, ending, finding, words) = each(

@@ -6,6 +6,7 @@ import ./calibration { Calibration, Micros }
 import ./exercise { Exercise }
 import ./run { Ending, Run, Times }
 import ./student { Student }
+import ./verdict { Trial }
 
 pub fn timed(calculation_us: Micros, memory_us: Micros) -> Calibration {
   Calibration { calculation_us, memory_us }
@@ -32,6 +33,14 @@ pub fn ran(processor_ms: Size, machine_ms: Size = 0, ending: Ending = :exited(0)
 pub fn stopped_asleep(asleep_ms: Size) -> Run {
   Run { times: Times { processor_ms: 5, asleep_ms }, ending: :stopped(:asleep) }
 }
+
+// The computer is just as fast as the teacher's, so the limit for `sorting` is 2 s.
+pub fn steady(run: Run) -> Trial {
+  Trial { before: timed(5000, 8000), run, after: timed(5000, 8000) }
+}
+
+// The computer starts out as fast as the teacher's, and slows down beyond the tolerance.
+pub fn unsteady(run: Run) -> Trial { Trial { ..steady(run), after: timed(9000, 8000) } }
 
 // Gives these calibrations in turn, and then starts over. Each choice of a CPU is a new one.
 pub type FakeBench { pub calibrations: List<Calibration>, pub given: Size = 0, pub cpu: Int = -1 }

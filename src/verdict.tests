@@ -1,9 +1,7 @@
-import ./samples { ran, sorting, stopped_asleep, timed }
+import ./samples { ran, sorting, steady, stopped_asleep, timed }
 
-// The computer is just as fast as the teacher's, so the limit is 2 s.
-fn when_steady(run: Run) -> Finding {
-  judge(sorting(), Trial { before: timed(5000, 8000), run, after: timed(5000, 8000) })
-}
+// The limit is 2 s.
+fn when_steady(run: Run) -> Finding { judge(sorting(), steady(run)) }
 
 // By one calibration the limit is 2 s, and by the other it's 4 s.
 fn when_drifting(run: Run) -> Finding {

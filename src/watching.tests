@@ -2,20 +2,13 @@
 // measures with what they really did.
 import exec { FakeExec, FakeStreams, Script, Scripts }
 import sim
-import system { FakeDisk }
 import tasks
 import unix { FakeProcess, Process, ProcessControl }
 import ./budget { Budget }
 import ./redirects { Redirects }
 import ./run { Ending, Run, Times }
+import ./samples { bare_proc }
 import ./student { Program, Student }
-
-fn bare_proc() -> FakeDisk {
-  var disk = FakeDisk.new()
-  disk.files["/proc/4242/task/4242/children"] = []
-  disk.files["/proc/4242/task/4242/schedstat"] = []
-  disk
-}
 
 with Exec, Scripts = FakeExec.new(),
   Net = FakeStreams.new(),
