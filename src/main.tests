@@ -50,10 +50,13 @@ test "there's no verdict without an exercise and a program" with scenarios {
   (arguments, complaint) = each(
     ("missing.json -- sort", "no such file"),
     ("damaged.json -- sort", "can't use the exercise"),
+    ("newer.json -- true", "made with other workloads"),
     ("damaged.json", "PROGRAM"),
   )
   with_tool(() => {
     write_file("damaged.json", `{"workloads": 1`)
+    newer = exercise_file.encode(sorting()).replace(`"workloads": 1`, `"workloads": 2`)
+    write_file("newer.json", newer)
     result = run_command("run {arguments}")
     expect result is CommandResult { exit_code: 2, stdout: "", .. }
     expect result.stderr.contains(complaint)
@@ -64,6 +67,7 @@ test "files that would spoil a run, or be spoiled by it, are refused" with scena
   (options, complaint) = each(
     ("--input missing", "--input has to be an ordinary file"),
     ("--output sort.json", "--output needs a file of its own"),
+    ("--input numbers --output ./numbers", "--output needs a file of its own"),
     ("--input numbers --errors ./numbers", "--errors needs a file of its own"),
     ("--output numbers --errors numbers", "--errors needs a file of its own"),
     ("--output new --errors new", "--errors needs a file of its own"),
@@ -143,6 +147,7 @@ test "a class that can't be graded is refused, and nothing is created" with scen
     (`e.json --tests t --students hidden --results r -- sh {}`, "no students in hidden"),
     (`e.json --tests t --students s/ann --results r -- sh {}`, "s/ann"),
     (`e.json --tests t --students s --results r -- sh { }`, `no {}`),
+    (`e.json --tests t --students s --results r -- sh s/ann`, `no {}`),
     (`e.json --tests t --students s --results r`, "COMMAND"),
     (`e.json --tests t --students s -- sh {}`, "--results"),
     (`e.json --tests t --students s --results marks -- sh {}`, "marks"),

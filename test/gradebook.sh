@@ -74,3 +74,15 @@ graded 0 e.json -- sh {}/main.sh
 table_is student,t,score exact,passed,1 "late,wrong answer,0"
 recorded late t "within time" "wrong answer at line 30000"
 for student in exact late; do head -c 100000 t/t.out | cmp - "r/$student/t.out"; done
+
+# Any name can be handed to a shell as an argument. A byte-order mark is part of an answer.
+new_class
+echo "3 5" > t/a.in; echo 8 > t/a.out
+echo "1 1" > t/bom.in; printf '\357\273\277%s\n' 2 > t/bom.out
+for student in "Bo Lee" "O'Neil"; do
+  mkdir "s/$student"
+  echo 'read a b; echo $((a + b))' > "s/$student/main.sh"
+done
+graded 0 e.json -- sh -c 'cd "$1" && sh main.sh' sh {}
+table_is student,a,bom,score "Bo Lee,passed,wrong answer,1" "O'Neil,passed,wrong answer,1"
+recorded "Bo Lee" bom "within time" "wrong answer at line 1"

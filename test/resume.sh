@@ -128,9 +128,11 @@ table_is student,a,score ann,passed,1
   "Attempt 1 of at most 1 couldn't start Attempt 1 of at most 1" ] ||
   fail "expected both attempts: $(cat r/ann/a.txt)"
 
-# An interruption does, and the teacher is told why the test is skipped.
-cat > r/ann/a.txt <<'END'
-Student: ann
+# old_record STUDENT writes an older grader's record of the test a. The input has its attempts.
+old_record() {
+  mkdir -p "r/$1"
+  cat > "r/$1/a.txt" <<END
+Student: $1
 Test: a
 Teacher's limit: 5.000 s on the processor
 Mix: 100% calculation, 0% memory work
@@ -141,6 +143,12 @@ Busy machine: a wait for it of over 0.020 s, and over 10% of the processor time
 Borderline: up to 25% over the limit, which isn't too slow on a busy machine
 Rounding: counted times down, and drifts, slowdowns and limits up
 
+END
+  cat >> "r/$1/a.txt"
+}
+
+# An interruption does use one up, and the teacher is told why the test is skipped.
+old_record ann <<'END'
 Attempt 1 of at most 1
   Abandoned    the grader was interrupted
 
@@ -152,3 +160,48 @@ exits_with 5 fairlimit class once.json --tests t --students s --results r --resu
 [ "$(cat complaints)" = "fairlimit: r/ann/a.txt: no attempts left" ] || fail "expected one notice"
 table_is student,a,score "ann,unable to judge,"
 state r r/* r/*/* | cmp - whole_state
+
+# An older grader's failed starts don't count either, and what it decided by its own rules stands.
+echo "$add" > s/bo
+old_record ann <<'END'
+Attempt 1 of at most 3
+  Abandoned    couldn't start the program: no such file or folder
+
+Attempt 2 of at most 3
+  Abandoned    couldn't start the program: no such file or folder
+
+Attempt 3 of at most 3
+  Abandoned    couldn't start the program: no such file or folder
+
+Verdict: unable to judge
+Result: unable to judge
+END
+old_record bo <<'END'
+Attempt 1 of at most 3, on CPU 0
+  Workload      Before    After  Drift  Counted / teacher's = slowdown
+  calculation  3200 us  3200 us   0.0%  3200 us / 3200 us = 1.000
+  memory       8000 us  8000 us   0.0%  8000 us / 8000 us = 1.000
+  Drift        within 100%, so the slower times count
+  Limit        5.000 s x (100% x 1.000 + 0% x 1.000) = 5.000 s
+  Processor    7.000 s
+  Waiting      2.000 s for the machine and 0.000 s asleep, not charged
+  Ending       exited with code 0
+  Finding      7.000 s > 5.000 s, and the calibrations agree
+
+Verdict: too slow
+Result: too slow
+END
+state r/bo > decided_state
+"$PROGRAM" new thrice.json --limit 5s --memory 0 --tolerance 100 --attempts 3
+graded 0 thrice.json --resume -- sh {}
+table_is student,a,score ann,passed,1 "bo,too slow,0"
+[ "$(echo $(awk '$1 == "Attempt" { print $2 }' r/ann/a.txt))" = "1 2 3 1" ] ||
+  fail "expected all four attempts: $(cat r/ann/a.txt)"
+state r/bo | cmp - decided_state
+
+# One student's record can't stand in for another's.
+echo "$add" > s/cy
+mv r/bo r/cy
+state r > whole_state
+cannot_resume r r/cy/a.txt
+state r | cmp - whole_state
