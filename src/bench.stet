@@ -47,7 +47,7 @@ pub ThisComputer is Bench {
     :chosen(cpu)
   }
 
-  // It lets go of the CPU afterward, so that watching the student's program doesn't crowd it.
+  // It lets go of the CPU afterward, so that watching the student's program doesn't keep it busy.
   fn calibrate(edit self, cpu: Int) -> Calibration {
     claim before Workloads.measure(_) {
       last ProcessControl.set_affinity(kept) returned :done and kept == [cpu]

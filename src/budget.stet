@@ -6,7 +6,8 @@ import ./promises
 import ./run { Overrun, Times }
 import ./verdict { Trial }
 
-// A run that isn't crowded is stopped once it's this far past any limit that it could be given.
+// Unless the machine is busy, a run is stopped once it's this far past any limit that it could be
+// given.
 const overrun_percent = 25
 
 // On a swamped machine a run could take any amount of time. It's given up on once it has waited
@@ -24,13 +25,13 @@ const bytes_per_mb = 1_000_000
 // The most that each of a run's times may be, and each of its output files, and its RAM.
 pub data Budget {
   processor_ms: Int,
-  // While a run is crowded, it may go on until it has used this much.
-  crowded_processor_ms: Int,
+  // While the machine is busy, a run may go on until it has used this much.
+  busy_processor_ms: Int,
   machine_ms: Int,
   asleep_ms: Int,
   output_bytes: Size,
   ram_bytes: Size,
-} where processor_ms <= crowded_processor_ms
+} where processor_ms <= busy_processor_ms
 
 // The limit isn't known until the second calibration, so this allows for the slowest one that could
 // agree with the first.
@@ -43,7 +44,7 @@ pub fn Budget.new(exercise: Exercise, before: Calibration) -> Budget {
   processor_ms = longest_limit * (100 + overrun_percent) / 100
   Budget {
     processor_ms,
-    crowded_processor_ms: verdict.borderline_ms(longest_limit),
+    busy_processor_ms: verdict.borderline_ms(longest_limit),
     machine_ms: patience * processor_ms + extra_patience_ms,
     asleep_ms: exercise.wait_ms + sleep_margin_ms,
     output_bytes: exercise.max_output_mb * bytes_per_mb,
@@ -52,7 +53,7 @@ pub fn Budget.new(exercise: Exercise, before: Calibration) -> Budget {
 }
 
 fn Budget.processor_ms_for(self, times: Times) -> Int {
-  if verdict.is_crowded(times) { @crowded_processor_ms } else { @processor_ms }
+  if verdict.is_machine_busy(times) { @busy_processor_ms } else { @processor_ms }
 }
 
 pub fn Budget.overrun(self, times: Times) -> Overrun? {

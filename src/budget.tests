@@ -3,7 +3,7 @@ import ./samples { sorting, timed }
 test "the budget is the limit, with room for the tolerance and the borderline" {
   expect Budget(sorting(), timed(5000, 8000)) == Budget {
     processor_ms: 2750,
-    crowded_processor_ms: 6600,
+    busy_processor_ms: 6600,
     machine_ms: 29_500,
     asleep_ms: 5100,
     output_bytes: 20_000_000,
@@ -14,7 +14,7 @@ test "the budget is the limit, with room for the tolerance and the borderline" {
 test "a slow computer gets more processor time, but no more sleep or space" {
   expect Budget(sorting(), timed(15_000, 24_000)) == Budget {
     processor_ms: 8250,
-    crowded_processor_ms: 19_800,
+    busy_processor_ms: 19_800,
     machine_ms: 84_500,
     asleep_ms: 5100,
     output_bytes: 20_000_000,
@@ -25,7 +25,7 @@ test "a slow computer gets more processor time, but no more sleep or space" {
 test "a program may use all of each allowance, and no more" {
   budget = Budget {
     processor_ms: 10,
-    crowded_processor_ms: 24,
+    busy_processor_ms: 24,
     machine_ms: 20,
     asleep_ms: 30,
     output_bytes: 40,

@@ -69,7 +69,7 @@ pub spec fn finding(exercise: Exercise, trial: Trial) -> Finding {
   if times.processor_ms > allowed {
     if not is_steady(exercise, trial) { return :calibrations_disagree }
     is_borderline = 100 * (times.processor_ms - allowed) <= borderline_percent * allowed
-    if was_busy and is_borderline { return :crowded_near_limit }
+    if was_busy and is_borderline { return :borderline_and_busy }
     return :over_limit
   }
 

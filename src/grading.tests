@@ -24,7 +24,7 @@ test "a clear result takes one attempt" {
   expect outcome() == (expected, 1)
 }
 
-test "a borderline run that was crowded gets another chance" {
+test "a borderline run on a busy machine gets another chance" {
   Student.runs = [ran(2100, machine_ms: 2000), ran(1900)]
   expect outcome() == (:within_time, 2)
 }

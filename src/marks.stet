@@ -44,7 +44,7 @@ pub fn by_ending(exercise: Exercise, attempt: Attempt) -> Mark? {
     :over_limit => :too_slow
     :slept_too_long => :stuck_waiting
     :program_failed => :failed
-    :calibrations_disagree | :crowded_near_limit | :stopped_early | :work_untimed =>
+    :calibrations_disagree | :borderline_and_busy | :stopped_early | :work_untimed =>
       :unable_to_judge
   }
 }

@@ -8,10 +8,10 @@ const ns_per_tick = 1000 * tick.micros()
 
 const sigchld_bit = 1 << (SignalKind.chld.number - 1)
 
-// `running_ns` is the time that it has spent on a processor, and `busy_ns` adds its time in the
+// `running_ns` is the time that it has spent on a processor, and `runnable_ns` adds its time in the
 // queue for one. The kernel adds a wait when it's over, so that's only up to date while it's
 // asleep.
-pub data Thread { id: Int, is_asleep: Bool, running_ns: Size, busy_ns: Size }
+pub data Thread { id: Int, is_asleep: Bool, running_ns: Size, runnable_ns: Size }
 
 pub data Stat {
   parent: Int,
@@ -61,11 +61,11 @@ fn parse_thread(id: Int, status: [u8], schedstat: [u8]) -> Thread? {
   state = try (try status_value(status, "State:")).first()
   [running, queued, ..] = schedstat.words().list() else return none
   running_ns = try Size.of(try running.to_int())
-  busy_ns = try Size.of(try running_ns.checked_add(try queued.to_int()))
+  runnable_ns = try Size.of(try running_ns.checked_add(try queued.to_int()))
 
   // R is running or waiting for a processor, and D is waiting for a disk. In any other state the
   // machine isn't what's holding it up.
-  Thread { id, is_asleep: state is not 'R' | 'D', running_ns, busy_ns }
+  Thread { id, is_asleep: state is not 'R' | 'D', running_ns, runnable_ns }
 }
 
 fn status_value(status: [u8], label: Str) -> [u8]? {

@@ -35,12 +35,12 @@ fn status(state: Str) -> Text {
 
 test "a thread that wants a processor or a disk isn't asleep" {
   expect parse_thread(9, status(each("R (running)", "D (disk sleep)")), schedstat)
-    == Thread { id: 9, is_asleep: false, running_ns: 700, busy_ns: 750 }
+    == Thread { id: 9, is_asleep: false, running_ns: 700, runnable_ns: 750 }
 }
 
 test "a thread that's sleeping, stopped or finished is asleep" {
   expect parse_thread(9, status(each("S (sleeping)", "T (stopped)", "Z (zombie)")), schedstat)
-    == Thread { id: 9, is_asleep: true, running_ns: 700, busy_ns: 750 }
+    == Thread { id: 9, is_asleep: true, running_ns: 700, runnable_ns: 750 }
 }
 
 // Each thread is given as its process, its own ID and its children.

@@ -33,7 +33,7 @@ fn terms(exercise: Exercise) -> Text {
     Sleep allowed: {seconds(exercise.wait_ms)}
     Output allowed: {exercise.max_output_mb} MB in each file
     RAM allowed: {exercise.max_ram_mb} MB
-    Busy machine: a wait for it of over {seconds(verdict.unnoticed_wait_ms)}, and over {verdict.crowded_percent}% of the processor time
+    Busy machine: a wait for it of over {seconds(verdict.unnoticed_wait_ms)}, and over {verdict.busy_percent}% of the processor time
     Borderline: up to {verdict.borderline_percent}% over the limit, which isn't too slow on a busy machine
     Rounding: counted times down, and drifts, slowdowns and limits up
     """
@@ -160,7 +160,7 @@ fn reasoning(exercise: Exercise, trial: Trial) -> Text {
     :stopped_early => "{used} <= {allowed}, but the program didn't get to finish"
     :work_untimed => "{used} <= {allowed}, but with the untimed work it may be {most_used}"
     :calibrations_disagree => "{used} > {allowed}, but the calibrations disagree"
-    :crowded_near_limit =>
+    :borderline_and_busy =>
       "{used} > {allowed}, but by {verdict.borderline_percent}% or less, on a busy machine"
   }
 }

@@ -72,7 +72,7 @@ pub spec fn finding(exercise: Exercise, trial: Trial) -> Text {
     :work_untimed => "{used} <= {limit}, but with the untimed work it may be {seconds(times.processor_ms + times.untimed_ms)}"
     :over_limit => "{used} > {limit}, and the calibrations agree"
     :calibrations_disagree => "{used} > {limit}, but the calibrations disagree"
-    :crowded_near_limit =>
+    :borderline_and_busy =>
       "{used} > {limit}, but by {by_hand.borderline_percent}% or less, on a busy machine"
     :slept_too_long =>
       "{seconds(times.asleep_ms)} asleep > the {seconds(exercise.wait_ms)} that the exercise allows"

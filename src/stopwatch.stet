@@ -53,8 +53,8 @@ fn roster(members: [Member]) -> List<(Int, Int)> {
   members.flat_map(member => member.threads.map(thread => (thread.id, member.stat.reaped_faults)))
 }
 
-fn busy_ns(members: [Member]) -> Int {
-  members.sum(member => member.threads.sum(thread => thread.busy_ns))
+fn runnable_ns(members: [Member]) -> Int {
+  members.sum(member => member.threads.sum(thread => thread.runnable_ns))
 }
 
 // Finding a program asleep doesn't show that it slept for the whole interval: on a shared CPU,
@@ -64,8 +64,8 @@ fn sleep_between(earlier: [Member], later: [Member], interval: Duration) -> Dura
   if not is_all_asleep(later) or roster(later) != roster(earlier) { return 0s }
   if later == earlier { return interval }
 
-  busy = 1us * (busy_ns(later) - busy_ns(earlier)).ceil_div(1000)
-  (interval - busy).clamp(0s, max_credit)
+  runnable = 1us * (runnable_ns(later) - runnable_ns(earlier)).ceil_div(1000)
+  (interval - runnable).clamp(0s, max_credit)
 }
 
 // This still shows sleep when threads or children come and go, since none can have been queuing for

@@ -12,14 +12,16 @@ fn awake(pid: Int, own_ticks: Size, reaped_ticks: Size = 0, start_time: Int = 1)
       ignores_children: false,
       cpu: 0,
     },
-    threads: [Thread { id: pid, is_asleep: false, running_ns: 0, busy_ns: 0 }],
+    threads: [Thread { id: pid, is_asleep: false, running_ns: 0, runnable_ns: 0 }],
   }
 }
 
-fn asleep(pid: Int, busy_ms: Size = 0, reaped_ticks: Size = 0) -> Member {
+fn asleep(pid: Int, runnable_ms: Size = 0, reaped_ticks: Size = 0) -> Member {
   Member {
     ..awake(pid, 0, reaped_ticks),
-    threads: [Thread { id: pid, is_asleep: true, running_ns: 0, busy_ns: busy_ms * 1_000_000 }],
+    threads: [
+      Thread { id: pid, is_asleep: true, running_ns: 0, runnable_ns: runnable_ms * 1_000_000 },
+    ],
   }
 }
 
@@ -44,14 +46,14 @@ test "a long sleep counts in full, even if the looks are far apart" {
 test "a stall of the grader isn't taken for sleep" {
   var watch = Stopwatch(cpu: 0)
   watch.see(0s, [asleep(1)])
-  watch.see(5s, [asleep(1, busy_ms: 1)])
+  watch.see(5s, [asleep(1, runnable_ms: 1)])
   expect watch.times(5s) == Times { asleep_ms: 100, machine_ms: 4900 }
 }
 
 test "processes that take turns aren't asleep" {
   var watch = Stopwatch(cpu: 0)
   watch.see(0s, [asleep(1), asleep(2)])
-  watch.see(10ms, [asleep(1, busy_ms: 5), asleep(2, busy_ms: 5)])
+  watch.see(10ms, [asleep(1, runnable_ms: 5), asleep(2, runnable_ms: 5)])
   expect watch.times(10ms) == Times { machine_ms: 10 }
 }
 
@@ -98,7 +100,7 @@ test "however the looks fall, queuing is never taken for sleep" (events: List<Ev
       :look_advances => {
         match moments % 3 {
           0 => began = now
-          1 => seen = asleep(1, busy_ms: queued_ms)
+          1 => seen = asleep(1, runnable_ms: queued_ms)
           else => watch.record(Look { members: [seen] }, began, now)
         }
 
@@ -111,7 +113,7 @@ test "however the looks fall, queuing is never taken for sleep" (events: List<Ev
 
 test "a program that's only ever seen asleep isn't blamed for its queuing" {
   var watch = Stopwatch(cpu: 0)
-  for look in 0..=100 { watch.see(10ms * look, [asleep(1, busy_ms: 8 * look)]) }
+  for look in 0..=100 { watch.see(10ms * look, [asleep(1, runnable_ms: 8 * look)]) }
   expect watch.times(1s) == Times { asleep_ms: 200, machine_ms: 800 }
 }
 
@@ -142,7 +144,7 @@ fn brief(pid: Int, running_us: Size) -> Member {
   running_ns = running_us * 1000
   Member {
     ..awake(pid, 0),
-    threads: [Thread { id: pid, is_asleep: true, running_ns, busy_ns: running_ns }],
+    threads: [Thread { id: pid, is_asleep: true, running_ns, runnable_ns: running_ns }],
   }
 }
 
@@ -172,7 +174,7 @@ fn ignoring_children(member: Member) -> Member {
 test "time in which unseen children may have been dropped is in doubt, and isn't sleep" {
   var watch = Stopwatch(cpu: 0)
   for look in 0..=100 {
-    watch.see(10ms * look, [ignoring_children(asleep(1, busy_ms: look))])
+    watch.see(10ms * look, [ignoring_children(asleep(1, runnable_ms: look))])
   }
 
   expect watch.times(1s) == Times { machine_ms: 1000, untimed_ms: 1000 }
@@ -182,7 +184,7 @@ test "time in which unseen children may have been dropped is in doubt, and isn't
 test "ignoring SIGCHLD costs nothing while the machine starts no process" {
   var watch = Stopwatch(cpu: 0)
   for look in 0..=100 {
-    members: List<Member> = [ignoring_children(asleep(1, busy_ms: 8 * look))]
+    members: List<Member> = [ignoring_children(asleep(1, runnable_ms: 8 * look))]
     watch.record(Look { members, started: 77 }, 10ms * look, 10ms * look)
   }
 

@@ -13,7 +13,7 @@ fn run_on_cpu_2(redirects: Redirects = Redirects {}) -> Student.run {
   var program = Program { words: ["sort", "-n"], redirects }
   program.run(2, Budget {
     processor_ms: 1000,
-    crowded_processor_ms: 2400,
+    busy_processor_ms: 2400,
     machine_ms: 3000,
     asleep_ms: 2000,
     output_bytes: 4,

@@ -4,12 +4,12 @@ import ./exercise { Exercise }
 import ./limit
 import ./run { Run, Times }
 
-// A crowded run that's over its limit by no more than this is borderline.
+// On a busy machine, a run that's over its limit by no more than this is borderline.
 pub const borderline_percent = 200
 
-// A run is crowded if it waited for the machine for more than this share of its processor time.
+// The machine was busy if a run waited for it for more than this share of its processor time.
 // Other work then had turns with its caches, which costs processor time too.
-pub const crowded_percent = 10
+pub const busy_percent = 10
 
 // Shorter waits than this can't be told from the cost of starting and watching a program.
 pub const unnoticed_wait_ms = 20
@@ -28,7 +28,7 @@ pub table Finding       | verdict: Verdict | is_worth_repeating: Bool {
   slept_too_long        | :stuck_waiting   | false
   program_failed        | :unable_to_judge | false
   calibrations_disagree | :unable_to_judge | true
-  crowded_near_limit    | :unable_to_judge | true
+  borderline_and_busy   | :unable_to_judge | true
   stopped_early         | :unable_to_judge | true
   work_untimed          | :unable_to_judge | true
 }
@@ -54,8 +54,8 @@ pub fn Trial.calibrations_agree(self, exercise: Exercise) -> Bool {
 // The most processor time that's still borderline.
 pub fn borderline_ms(limit_ms: Int) -> Int { limit_ms * (100 + borderline_percent) / 100 }
 
-pub fn is_crowded(times: Times) -> Bool {
-  times.machine_ms > max(unnoticed_wait_ms, times.processor_ms * crowded_percent / 100)
+pub fn is_machine_busy(times: Times) -> Bool {
+  times.machine_ms > max(unnoticed_wait_ms, times.processor_ms * busy_percent / 100)
 }
 
 pub fn judge(exercise: Exercise, trial: Trial) -> Finding {
@@ -71,13 +71,13 @@ pub fn judge(exercise: Exercise, trial: Trial) -> Finding {
   claim (verdict == :stuck_waiting)
     == (trial.run.ending == :stopped(:asleep) and trial.run.times.asleep_ms > exercise.wait_ms)
 
-  // A steady computer does give verdicts, and a borderline run that was crowded is repeated.
+  // A steady computer does give verdicts, and a borderline run on a busy machine is repeated.
   claim if is_steady and trial.run.ending == :exited(0) {
-    is_near = used <= 3 * allowed
-    was_crowded = trial.run.times.machine_ms > 20 and 10 * trial.run.times.machine_ms > used
+    is_within_triple = used <= 3 * allowed
+    was_busy = trial.run.times.machine_ms > 20 and 10 * trial.run.times.machine_ms > used
     if most_used <= allowed {
       verdict == :within_time
-    } else if used <= allowed or (is_near and was_crowded) {
+    } else if used <= allowed or (is_within_triple and was_busy) {
       result.is_worth_repeating
     } else {
       verdict == :too_slow
@@ -102,7 +102,7 @@ pub fn judge(exercise: Exercise, trial: Trial) -> Finding {
   if not trial.calibrations_agree(exercise) { return :calibrations_disagree }
 
   is_borderline = run.times.processor_ms <= borderline_ms(limit_ms)
-  if is_borderline and is_crowded(run.times) { :crowded_near_limit } else { :over_limit }
+  if is_borderline and is_machine_busy(run.times) { :borderline_and_busy } else { :over_limit }
 }
 
 // Going over an allowance of space is judged just as a crash at that moment would be.

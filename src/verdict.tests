@@ -27,8 +27,8 @@ test "waiting for the machine isn't charged to the student" {
   expect when_steady(ran(900, 40_000, :stopped(:machine))) == :stopped_early
 }
 
-test "a run is repeated only if it's both borderline and crowded" {
-  expect when_steady(ran(6000, machine_ms: 601)) == :crowded_near_limit
+test "a run is repeated only if it's borderline and the machine was busy" {
+  expect when_steady(ran(6000, machine_ms: 601)) == :borderline_and_busy
   expect when_steady(ran(6000, machine_ms: 600)) == :over_limit
   expect when_steady(ran(6001, machine_ms: 9000)) == :over_limit
 }

@@ -173,7 +173,7 @@ fn watch(workers: List<Worker>) -> Run {
   program = Program { words: ["sort"], redirects: Redirects {} }
   budget = Budget {
     processor_ms: 60_000,
-    crowded_processor_ms: 60_000,
+    busy_processor_ms: 60_000,
     machine_ms: 60_000,
     asleep_ms: 60_000,
     output_bytes: 1000,
