@@ -7,5 +7,5 @@ limits src/main.stet
   // Listing all of /tmp would keep a file that's named there from being a link to somewhere else.
   may edit args, $TMPDIR, /tmp/tmp-*
   may run anything
-  only src/student may use exec.any_command
+  only src/runner may use exec.any_command
   only src/roster may use system.Path.any_links

@@ -8,11 +8,11 @@ import ./gradebook
 import ./marks { Mark }
 import ./record
 import ./report
-import ./roster { Entrant, Test }
+import ./roster { Student, Test }
 
 pub data Class {
   exercise: Exercise,
-  students: List<Entrant>,
+  students: List<Student>,
   tests: List<Test>,
   results: Path,
   is_resumed: Bool = false,
@@ -53,10 +53,10 @@ pub fn Class.open_results(self) -> io.Lock {
 fn print(line: [u8]) { tasks.uncanceled(forever, () => io.write_stdout(line)) }
 
 // Returns the recorded result if it stands, and otherwise judges the test, unless it's too late.
-fn Class.take_up(self, student: Entrant, test: Test) -> Mark {
+fn Class.take_up(self, student: Student, test: Test) -> Mark {
   claim record.load.calls.size == if @is_resumed { 1 } else { 0 }
-  claim before record.load(results, entrant, loaded) {
-    (results, entrant) == (@results, student) and identical(loaded, test)
+  claim before record.load(results, whose, loaded) {
+    (results, whose) == (@results, student) and identical(loaded, test)
   }
 
   // A result that was decided stands. Nothing is run for it, and no file is changed.
@@ -71,14 +71,14 @@ fn Class.take_up(self, student: Entrant, test: Test) -> Mark {
     }
   }
 
-  claim before record.discard_outputs(results, entrant, discarded) {
-    (results, entrant) == (@results, student) and identical(discarded, test)
+  claim before record.discard_outputs(results, whose, discarded) {
+    (results, whose) == (@results, student) and identical(discarded, test)
   }
 
   // A test carries on from all the attempts in its record, and only if another is allowed.
   claim record.judge_and_keep.calls.size <= 1
-  claim before record.judge_and_keep(exercise, entrant, judged, results, earlier) {
-    (exercise, entrant, results) == (@exercise, student, @results)
+  claim before record.judge_and_keep(exercise, whose, judged, results, earlier) {
+    (exercise, whose, results) == (@exercise, student, @results)
       and identical(judged, test)
       and report.attempts_used(earlier) < @exercise.max_attempts
       and every record.load(_, _, _) returned kept {
@@ -123,14 +123,14 @@ fn Class.take_up(self, student: Entrant, test: Test) -> Mark {
 }
 
 // Prints the student's row, and returns the results in it.
-fn Class.grade_student(self, student: Entrant) -> List<Mark> {
+fn Class.grade_student(self, student: Student) -> List<Mark> {
   // The tests are taken in order, and each result is the one that its test came to.
-  claim before Class.take_up(class, entrant, test) {
+  claim before Class.take_up(class, whose, test) {
     done = Class.take_up.calls.size
     done < @tests.size
       and identical(test, @tests[done])
       and identical(class, self)
-      and entrant == student
+      and whose == student
   }
 
   claim if succeeds {

@@ -217,7 +217,7 @@ test "whatever its gradings come to, a test is open until it has had all its run
       has_passed = sitting == :right
     }
 
-    students: List<Entrant> = [Entrant { name: "ann", words: [sitting.name] }]
+    students: List<Student> = [Student { name: "ann", words: [sitting.name] }]
     class = Class { ..whole, exercise, students, tests: whole.tests[..1] }
     expect grade_until(class, if sitting == :interrupted { 10ms } else { 1h }) == has_passed
     expect Exec.calls.size == starts

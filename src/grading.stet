@@ -4,7 +4,7 @@ import ./budget { Budget }
 import ./calibration
 import ./exercise { Exercise }
 import ./promises
-import ./student { Student }
+import ./runner { Runner }
 import ./verdict { Trial, Verdict }
 
 // An attempt is abandoned if something couldn't be measured, or the grader was interrupted.
@@ -27,7 +27,7 @@ pub fn Attempt.is_worth_repeating(self, exercise: Exercise) -> Bool {
 fn measure(exercise: Exercise) -> Attempt {
   // What's judged is one run, between two calibrations of its own CPU, with a budget from the
   // first.
-  claim before Student.run(run_cpu, budget) {
+  claim before Runner.run(run_cpu, budget) {
     last Bench.calibrate(run_cpu) returned first and budget == Budget(exercise, first)
   }
 
@@ -35,17 +35,17 @@ fn measure(exercise: Exercise) -> Attempt {
     result is :measured(on, trial)
       and Bench.calibrate.calls.size == 2
       and Bench.calibrate(on) returned (trial.before)
-      and last Student.run(on, _) returned :ran(ran)
+      and last Runner.run(on, _) returned :ran(ran)
       and ran == trial.run
       and last Bench.calibrate(on) returned second
       and second == trial.after
   }
 
-  claim before Bench.calibrate(_) { Student.run.calls.size == Bench.calibrate.calls.size }
+  claim before Bench.calibrate(_) { Runner.run.calls.size == Bench.calibrate.calls.size }
 
   cpu = bench.choose_cpu()
   before = Bench.calibrate(cpu)
-  run = match Student.run(cpu, Budget(exercise, before)) {
+  run = match Runner.run(cpu, Budget(exercise, before)) {
     :ran(finished) => finished
     :failed(trouble) => fail trouble
     :timed_out | :canceled | :malformed => fail bench.interrupted()
@@ -55,14 +55,14 @@ fn measure(exercise: Exercise) -> Attempt {
 }
 
 fn attempt(exercise: Exercise) -> Attempt {
-  claim Student.run.calls.size <= 1
+  claim Runner.run.calls.size <= 1
   claim measure(exercise) returned (result)
     or (result is :abandoned(_) and measure(exercise) failed _)
     or bench.is_interrupted returned true
 
   // An attempt stands only if the grader was still uninterrupted once all of it was over.
   claim after Bench.calibrate(_) returned _ { bench.is_interrupted called }
-  claim after Student.run(_, _) returned _ { bench.is_interrupted called }
+  claim after Runner.run(_, _) returned _ { bench.is_interrupted called }
   claim result == :abandoned(bench.interrupted()) or last bench.is_interrupted returned false
 
   made = measure(exercise) catch trouble { :abandoned(trouble) }
@@ -74,11 +74,11 @@ fn attempt(exercise: Exercise) -> Attempt {
 pub type Attempts = List<Attempt> where it.size > 0
 
 // `used` is the number of earlier attempts that count against the cap.
-pub fn grade(exercise: Exercise, used: Size = 0) -> Attempts {
+pub fn make_attempts(exercise: Exercise, used: Size = 0) -> Attempts {
   require used < exercise.max_attempts
 
   // The program runs no more often than the exercise allows, and every attempt is returned.
-  claim Student.run.calls.size <= result.size <= exercise.max_attempts - used
+  claim Runner.run.calls.size <= result.size <= exercise.max_attempts - used
   claim attempt.calls.size == result.size
   claim before attempt(attempted) { attempted == exercise }
   claim every index in 0..result.size { attempt.calls[index].result == result[index] }
@@ -99,7 +99,7 @@ pub fn grade(exercise: Exercise, used: Size = 0) -> Attempts {
 
   var attempts = List<Attempt>()
   loop {
-    invariant Student.run.calls.size <= attempts.size < exercise.max_attempts - used
+    invariant Runner.run.calls.size <= attempts.size < exercise.max_attempts - used
 
     latest = attempt(exercise)
     attempts.push(latest)

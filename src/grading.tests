@@ -1,13 +1,13 @@
 import sim
 import tasks
 import ./run { Run }
-import ./samples { FakeBench, FakeStudent, ran, sorting, stopped_asleep, timed }
+import ./samples { FakeBench, FakeRunner, ran, sorting, stopped_asleep, timed }
 
 with Bench = FakeBench { calibrations: [timed(5000, 8000)] },
-  Student = FakeStudent { runs: [ran(1000)] }
+  Runner = FakeRunner { runs: [ran(1000)] }
 
 fn outcome(exercise: Exercise = sorting()) -> (Verdict, Int) {
-  attempts = grade(exercise)
+  attempts = make_attempts(exercise)
   (final_verdict(exercise, attempts), attempts.size)
 }
 
@@ -20,12 +20,12 @@ test "a clear result takes one attempt" {
     (ran(5, ending: :exceeded(:output)), Verdict.unable_to_judge),
     (ran(5, 9000, :exceeded(:ram)), Verdict.unable_to_judge),
   )
-  Student.runs = [run]
+  Runner.runs = [run]
   expect outcome() == (expected, 1)
 }
 
 test "a borderline run on a busy machine gets another chance" {
-  Student.runs = [ran(2100, machine_ms: 2000), ran(1900)]
+  Runner.runs = [ran(2100, machine_ms: 2000), ran(1900)]
   expect outcome() == (:within_time, 2)
 }
 
@@ -36,30 +36,30 @@ test "on a busy machine, a run is repeated up to three times its limit" {
     (ran(3000, machine_ms: 1000), (Verdict.unable_to_judge, 3)),
     (ran(3001, machine_ms: 1000), (Verdict.too_slow, 1)),
   )
-  Student.runs = [run]
+  Runner.runs = [run]
   expect outcome(Exercise { ..sorting(), limit_ms: 1000 }) == expected
 }
 
 test "a slow program is too slow once the computer settles" {
   Bench.calibrations = [timed(5000, 8000), timed(9000, 8000), timed(5000, 8000), timed(5000, 8000)]
-  Student.runs = [ran(9000)]
+  Runner.runs = [ran(9000)]
   expect outcome() == (:too_slow, 2)
 }
 
 test "a computer that never settles is given up on at the cap" {
   Bench.calibrations = [timed(5000, 8000), timed(9000, 8000)]
-  Student.runs = [ran(9000)]
+  Runner.runs = [ran(9000)]
   max_attempts = each(1, 3, 100)
   expect outcome(Exercise { ..sorting(), max_attempts }) == (:unable_to_judge, max_attempts)
-  expect Student.run.calls.size == max_attempts
+  expect Runner.run.calls.size == max_attempts
 }
 
 test "attempts that were made before count against the cap" {
   Bench.calibrations = [timed(5000, 8000), timed(9000, 8000)]
-  Student.runs = [ran(9000)]
+  Runner.runs = [ran(9000)]
   (used, left) = each((1, 2), (2, 1))
-  expect grade(sorting(), used).size == left
-  expect Student.run.calls.size == left
+  expect make_attempts(sorting(), used).size == left
+  expect Runner.run.calls.size == left
 }
 
 test "each attempt keeps to one CPU, and has calibrations and a budget of its own" {
@@ -69,8 +69,8 @@ test "each attempt keeps to one CPU, and has calibrations and a budget of its ow
     timed(15_000, 24_000),
     timed(15_001, 24_000),
   ]
-  Student.runs = [ran(2700), ran(5000)]
-  expect grade(sorting()) == [
+  Runner.runs = [ran(2700), ran(5000)]
+  expect make_attempts(sorting()) == [
     Attempt.measured(0, Trial {
       before: timed(5000, 8000),
       run: ran(2700),
@@ -83,23 +83,23 @@ test "each attempt keeps to one CPU, and has calibrations and a budget of its ow
     }),
   ]
   expect Bench.calibrate.calls.map(call => call.args.cpu) == [0, 0, 1, 1]
-  expect Student.run.calls.map(call => (call.args.cpu, call.args.budget.processor_ms))
+  expect Runner.run.calls.map(call => (call.args.cpu, call.args.budget.processor_ms))
     == [(0, 2750), (1, 8250)]
 }
 
 test "an interruption keeps the earlier attempts, and starts no more" {
-  Student.run.answer_next(:ran(ran(2100, machine_ms: 2000)))
-  Student.run.answer_next(:canceled)
-  attempts = grade(sorting())
+  Runner.run.answer_next(:ran(ran(2100, machine_ms: 2000)))
+  Runner.run.answer_next(:canceled)
+  attempts = make_attempts(sorting())
   expect attempts is [:measured(_, _), :abandoned(_)]
   expect final_verdict(sorting(), attempts) == :unable_to_judge
 }
 
 // Each run takes 100 ms, and is over before the grader has noticed any signal. With none, it fails.
-data HeedlessStudent { outcome: Run? }
+data HeedlessRunner { outcome: Run? }
 
-HeedlessStudent is Student {
-  fn run(self, _cpu: Int, _budget: Budget) -> Student.run {
+HeedlessRunner is Runner {
+  fn run(self, _cpu: Int, _budget: Budget) -> Runner.run {
     _ = tasks.uncanceled(forever, () => tasks.sleep(100ms))
     if @outcome is some(run) { :ran(run) } else { :failed(Trouble { reason: "it was lost" }) }
   }
@@ -108,8 +108,8 @@ HeedlessStudent is Student {
 test "an interrupted attempt is abandoned as such, however its program ended" (outcome: Run?) {
   sim.set_max_delay(0ms)
   signal_at = each(0ms, 1ms, 99ms)
-  attempts = with Student = HeedlessStudent { outcome } {
-    tasks.cancel_when(() => grade(sorting()), () => { _ = tasks.sleep(signal_at) })
+  attempts = with Runner = HeedlessRunner { outcome } {
+    tasks.cancel_when(() => make_attempts(sorting()), () => { _ = tasks.sleep(signal_at) })
   }
 
   expect attempts == [Attempt.abandoned(bench.interrupted())]

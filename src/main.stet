@@ -15,7 +15,7 @@ import ./redirects { Redirects }
 import ./reference
 import ./report
 import ./roster
-import ./student { Program, Student }
+import ./runner { Program, Runner }
 import ./verdict { Verdict }
 
 // Scales a student program's time limit to the computer that runs it.
@@ -107,7 +107,7 @@ fn possible_files(words: Words) -> List<Path> {
   files
 }
 
-fn grade(file: Path, words: Words, streams: Streams) -> u8 {
+fn judge_program(file: Path, words: Words, streams: Streams) -> u8 {
   exercise = exercise_file.decode(io.read(file))
   redirects = Redirects {
     input: streams.input?.path(),
@@ -117,7 +117,7 @@ fn grade(file: Path, words: Words, streams: Streams) -> u8 {
 
   redirects.prepare(file, possible_files(words))
   program = Program { words: words.map(word => "{word.text()}"), redirects }
-  with Student = take program { until_interrupted(() => grade_and_report(exercise)) }
+  with Runner = take program { until_interrupted(() => judge_and_report(exercise)) }
 }
 
 // A signal cancels the work, and the grader ends by that signal once the work has been reported.
@@ -128,13 +128,13 @@ fn until_interrupted(work: fn() -> u8 fails io.Error | Trouble) -> u8 {
 }
 
 // The attempts are reported even after a signal, so that Ctrl-C doesn't hide one.
-fn grade_and_report(exercise: Exercise) -> u8 {
-  claim Student.run.calls.size <= exercise.max_attempts
-  claim before grading.grade(_, used) { used == 0 }
+fn judge_and_report(exercise: Exercise) -> u8 {
+  claim Runner.run.calls.size <= exercise.max_attempts
+  claim before grading.make_attempts(_, used) { used == 0 }
 
   // What's printed is the report of all the attempts, and the exit code is for their verdict.
   claim if succeeds {
-    any grading.grade(graded, _) returned made {
+    any grading.make_attempts(graded, _) returned made {
       decided = grading.final_verdict(exercise, made)
       graded == exercise
         and io.printed() == report.write(exercise, made).bytes
@@ -144,7 +144,7 @@ fn grade_and_report(exercise: Exercise) -> u8 {
     }
   }
 
-  attempts = grading.grade(exercise)
+  attempts = grading.make_attempts(exercise)
   tasks.uncanceled(forever, () => io.write_stdout(report.write(exercise, attempts)))
   exit_code_for(grading.final_verdict(exercise, attempts))
 }
@@ -175,7 +175,7 @@ fn complain(exit_code: u8, message: Str) -> u8 {
 fn perform(command: Command) -> u8 {
   match command {
     :new(file, terms) => create(file.path(), terms)
-    :run(file, words, streams) => grade(file.path(), words, streams)
+    :run(file, words, streams) => judge_program(file.path(), words, streams)
     :class(file, words, folders) => grade_class(file.path(), words, folders)
   } catch failure {
     match failure {

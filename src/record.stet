@@ -11,8 +11,8 @@ import ./marks { Mark }
 import ./promises
 import ./redirects { Redirects }
 import ./report
-import ./roster { Entrant, Test }
-import ./student { Program, Student }
+import ./roster { Student, Test }
+import ./runner { Program, Runner }
 
 const kept_output_bytes = 100_000
 
@@ -24,8 +24,8 @@ pub fn Record.is_open(self, exercise: Exercise) -> Bool {
   @mark == :unable_to_judge and report.attempts_used(@attempts) < exercise.max_attempts
 }
 
-fn file(results: Path, entrant: Entrant, test: Test, extension: Str) -> Path {
-  "{results}/{entrant.name}/{test.name}.{extension}"
+fn file(results: Path, student: Student, test: Test, extension: Str) -> Path {
+  "{results}/{student.name}/{test.name}.{extension}"
 }
 
 fn heading(student: Str, test: Str) -> List<u8> {
@@ -63,51 +63,51 @@ fn final_mark(text: [u8]) -> Mark? {
 }
 
 // Returns none only if nothing has the record's name, and nothing is in the way of its folder.
-fn saved_bytes(results: Path, entrant: Entrant, test: Test) -> List<u8>? {
-  path = file(results, entrant, test, "txt")
+fn saved_bytes(results: Path, student: Student, test: Test) -> List<u8>? {
+  path = file(results, student, test, "txt")
   if io.exists(path) { return file_details.open_regular_file(path).read_all() }
 
-  own: Path = "{results}/{entrant.name}"
+  own: Path = "{results}/{student.name}"
   if io.exists(own) and io.stat(own)?.kind != :folder { fail io.error(path, :not_folder) }
   none
 }
 
 // Returns none if there's no record. Fails if there's one that can't be read, or is damaged.
-pub fn load(results: Path, entrant: Entrant, test: Test) -> Record? {
+pub fn load(results: Path, student: Student, test: Test) -> Record? {
   claim never uses files except [files.read]
 
   // The result is the one that the file ends with, and the file begins with these two names.
   claim if succeeds {
     any saved_bytes(folder, whose, which) returned bytes {
-      (folder, whose) == (results, entrant)
+      (folder, whose) == (results, student)
         and identical(which, test)
         and (bytes is none) == (result is none)
         and if bytes is some(text) and result is some(found) {
-          text.starts_with(heading(entrant.name, test.name))
+          text.starts_with(heading(student.name, test.name))
             and text.ends_with(result_line(found.mark))
             and found.mark != :not_run
         }
     }
   }
 
-  saved = try saved_bytes(results, entrant, test)
-  path = file(results, entrant, test, "txt")
-  rest = saved.strip_prefix(heading(entrant.name, test.name))
+  saved = try saved_bytes(results, student, test)
+  path = file(results, student, test, "txt")
+  rest = saved.strip_prefix(heading(student.name, test.name))
     else fail Trouble { reason: "{path} doesn't begin with the student's and the test's names" }
   mark = final_mark(rest) else fail Trouble { reason: "{path} doesn't end with a result" }
   Record { mark, attempts: report.attempts_in(rest.utf8_lossy()) }
 }
 
-pub fn say_no_attempts_left(results: Path, entrant: Entrant, test: Test) {
-  path = file(results, entrant, test, "txt")
+pub fn say_no_attempts_left(results: Path, student: Student, test: Test) {
+  path = file(results, student, test, "txt")
   Log.line("fairlimit: {system.unquoted_line(path.display())}: no attempts left")
 }
 
 // They're removed and not emptied, since an earlier program may have linked one to another file.
-pub fn discard_outputs(results: Path, entrant: Entrant, test: Test) {
+pub fn discard_outputs(results: Path, student: Student, test: Test) {
   tasks.uncanceled(forever, () => {
-    io.remove(file(results, entrant, test, "out"), durable: false)
-    io.remove(file(results, entrant, test, "err"), durable: false)
+    io.remove(file(results, student, test, "out"), durable: false)
+    io.remove(file(results, student, test, "err"), durable: false)
   })
 }
 
@@ -125,7 +125,7 @@ fn by_answer(output: io.File, answer: Path) -> Mark {
 // `earlier` has the attempts of the record that this one replaces.
 pub fn judge_and_keep(
   exercise: Exercise,
-  entrant: Entrant,
+  student: Student,
   test: Test,
   results: Path,
   earlier: [Text] = [],
@@ -134,12 +134,12 @@ pub fn judge_and_keep(
 
   // A pass takes a last attempt that was within time, and then a match between its output and the
   // answer. Nothing is run after that check, and a match is never denied its pass.
-  claim grading.grade.calls.size <= 1
-  claim never uses Student except [grading.grade]
+  claim grading.make_attempts.calls.size <= 1
+  claim never uses Runner except [grading.make_attempts]
   claim before answers.first_difference(given, wanted) {
-    given.name == file(results, entrant, test, "out").display()
+    given.name == file(results, student, test, "out").display()
       and wanted.name == test.answer.display()
-      and any grading.grade(graded, _) returned made {
+      and any grading.make_attempts(graded, _) returned made {
         graded == exercise and promises.is_fair(exercise, made, :within_time)
       }
   }
@@ -149,14 +149,14 @@ pub fn judge_and_keep(
   }
 
   // The earlier attempts count against the cap, apart from failed starts, and nothing else does.
-  claim before grading.grade(_, used) { used == report.attempts_used(earlier) }
-  claim every grading.grade(_, _) returned made {
+  claim before grading.make_attempts(_, used) { used == report.attempts_used(earlier) }
+  claim every grading.make_attempts(_, _) returned made {
     report.attempts_used(earlier) + made.size <= exercise.max_attempts
   }
 
   // If the last attempt wasn't within time, what it printed makes no difference.
   claim if succeeds {
-    every grading.grade(_, _) returned made {
+    every grading.make_attempts(_, _) returned made {
       if marks.by_ending(exercise, made[made.size - 1]) is some(ended) { result == ended }
     }
   }
@@ -164,28 +164,31 @@ pub fn judge_and_keep(
   // There's no result until its record has been saved, with the report of all the attempts.
   claim io.save.calls.size <= 1
   claim if succeeds {
-    any grading.grade(_, _) returned made {
+    any grading.make_attempts(_, _) returned made {
       any io.save(path, saved, _) returned _ {
-        path == file(results, entrant, test, "txt")
+        path == file(results, student, test, "txt")
           and saved
-            == contents(entrant.name, test.name, report.write(exercise, made, earlier), result)
+            == contents(student.name, test.name, report.write(exercise, made, earlier), result)
       }
     }
   }
 
-  output = file(results, entrant, test, "out")
-  errors = file(results, entrant, test, "err")
+  output = file(results, student, test, "out")
+  errors = file(results, student, test, "err")
   tasks.uncanceled(forever, () => {
-    io.make_folders("{results}/{entrant.name}")
+    io.make_folders("{results}/{student.name}")
     for path in [output, errors] { _ = io.create_new(path, replacing: none) }
   })
 
   var program = Program {
-    words: entrant.words,
+    words: student.words,
     redirects: Redirects { input: test.input, output, errors },
   }
 
-  attempts = with Student = edit program { grading.grade(exercise, report.attempts_used(earlier)) }
+  attempts = with Runner = edit program {
+    grading.make_attempts(exercise, report.attempts_used(earlier))
+  }
+
   tasks.uncanceled(forever, () => {
     mark = marks.by_ending(exercise, attempts[attempts.size - 1]) else {
       printed = program.outputs.opened_as(output) else panic("a program that ran had its output")
@@ -193,8 +196,8 @@ pub fn judge_and_keep(
     }
 
     _ = program.outputs.cut_to(kept_output_bytes)
-    text = contents(entrant.name, test.name, report.write(exercise, attempts, earlier), mark)
-    io.save(file(results, entrant, test, "txt"), text)
+    text = contents(student.name, test.name, report.write(exercise, attempts, earlier), mark)
+    io.save(file(results, student, test, "txt"), text)
     mark
   })
 }

@@ -26,7 +26,7 @@ fn sit(
     resource_usage: (1000 * processor_ms, 0, none),
   })
 
-  ann = Entrant { name: "ann", words: ["sh", "s/ann"] }
+  ann = Student { name: "ann", words: ["sh", "s/ann"] }
   (mark, _) = tasks.all(
     () => judge_and_keep(
       sorting(),
@@ -127,7 +127,7 @@ test "there's no result without a record" {
 }
 
 fn load_for(student: Str = "ann", test: Str = "a") -> Record? {
-  load("r", Entrant { name: student, words: [] }, Test { name: test, input: "in", answer: "out" })
+  load("r", Student { name: student, words: [] }, Test { name: test, input: "in", answer: "out" })
 }
 
 test "a record reads back, even if its names look like parts of one" {

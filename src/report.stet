@@ -8,7 +8,7 @@ import ./grading { Attempt, Attempts }
 import ./limit
 import ./report_spec
 import ./run { Ending, Times }
-import ./student
+import ./runner
 import ./verdict { Trial }
 
 type Tenths = Decimal(1)
@@ -258,7 +258,7 @@ pub fn attempts_in(report: Str) -> List<Text> {
 
 fn counts_against_cap(paragraph: Str) -> Bool {
   (_, some(reason)) = paragraph.cut_text("\n  Abandoned    ") else return true
-  not student.is_failure_to_start(reason)
+  not runner.is_failure_to_start(reason)
 }
 
 // Every attempt in these paragraphs counts, unless its program couldn't be started.

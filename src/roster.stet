@@ -6,7 +6,7 @@ import ./bench { Trouble }
 pub data Test { name: Text, input: Path, answer: Path }
 
 // A student, and the command that runs their program.
-pub data Entrant { name: Text, words: List<Text> }
+pub data Student { name: Text, words: List<Text> }
 
 const placeholder = `{}`
 
@@ -19,7 +19,7 @@ fn visible_names(folder: Path) -> List<Text> {
   io.list_names(folder).filter(name => not name.starts_with("."))
 }
 
-pub fn students(folder: Path, command: [Text]) -> List<Entrant> {
+pub fn students(folder: Path, command: [Text]) -> List<Student> {
   if not command.any(word => word.contains(placeholder)) {
     fail Trouble {
       reason: "the command has no {placeholder} for the student's path: {command.join(" ")}",
@@ -31,7 +31,7 @@ pub fn students(folder: Path, command: [Text]) -> List<Entrant> {
 
   names.map(name => {
     path: Path = "{folder}/{name}"
-    Entrant { name, words: command.map(word => word.replace(placeholder, path.display())) }
+    Student { name, words: command.map(word => word.replace(placeholder, path.display())) }
   })
 }
 
@@ -63,14 +63,14 @@ fn overlap(first: Path, second: Path) -> Bool {
 }
 
 // Refuses a results folder whose records could replace a hand-in, or be graded as one.
-pub fn keep_from_students(results: Path, folder: Path, entrants: [Entrant]) {
+pub fn keep_from_students(results: Path, folder: Path, students: [Student]) {
   if overlap(results, folder) {
     fail misplaced(results, "overlaps the students' folder {folder}")
   }
 
   // A hand-in may be a link to anywhere. One that can't be followed is still a student.
-  for entrant in entrants {
-    hand_in: Path = "{folder}/{entrant.name}"
+  for student in students {
+    hand_in: Path = "{folder}/{student.name}"
     overlaps = overlap(results, hand_in.any_links()) catch e {
       if e.reason is not :invalid | :denied | :not_folder { fail e }
       false

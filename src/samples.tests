@@ -5,7 +5,7 @@ import ./budget { Budget }
 import ./calibration { Calibration, Micros }
 import ./exercise { Exercise }
 import ./run { Ending, Run, Times }
-import ./student { Student }
+import ./runner { Runner }
 import ./verdict { Trial }
 
 pub fn timed(calculation_us: Micros, memory_us: Micros) -> Calibration {
@@ -58,10 +58,10 @@ pub FakeBench is Bench {
 }
 
 // Gives these runs in turn, and then starts over.
-pub type FakeStudent { pub runs: List<Run>, pub given: Size = 0 }
+pub type FakeRunner { pub runs: List<Run>, pub given: Size = 0 }
 
-pub FakeStudent is Student {
-  fn run(edit self, _cpu: Int, _budget: Budget) -> Student.run {
+pub FakeRunner is Runner {
+  fn run(edit self, _cpu: Int, _budget: Budget) -> Runner.run {
     @given += 1
     :ran(@runs[(@given - 1) % @runs.size])
   }

@@ -49,7 +49,7 @@ fn is_all_asleep(members: [Member]) -> Bool {
 }
 
 // This changes when a thread comes or goes, or a child has lived between two looks.
-fn roster(members: [Member]) -> List<(Int, Int)> {
+fn membership(members: [Member]) -> List<(Int, Int)> {
   members.flat_map(member => member.threads.map(thread => (thread.id, member.stat.reaped_faults)))
 }
 
@@ -61,7 +61,7 @@ fn runnable_ns(members: [Member]) -> Int {
 // that's just when the grader gets a turn. So the time that its threads ran or queued is taken off.
 // One that has ended takes its figures with it, and then nothing is counted.
 fn sleep_between(earlier: [Member], later: [Member], interval: Duration) -> Duration {
-  if not is_all_asleep(later) or roster(later) != roster(earlier) { return 0s }
+  if not is_all_asleep(later) or membership(later) != membership(earlier) { return 0s }
   if later == earlier { return interval }
 
   runnable = 1us * (runnable_ns(later) - runnable_ns(earlier)).ceil_div(1000)
@@ -101,7 +101,7 @@ fn has_dropped_a_child(first: [Member], second: [Member], third: [Member]) -> Bo
 // is from before the last look, since a child that started during that one may be missing from it.
 fn Stopwatch.was_calm_until(self, look: Look) -> Bool {
   not look.members.is_empty()
-    and roster(look.members) == roster(@last.members)
+    and membership(look.members) == membership(@last.members)
     and (look.started == @before_last.started
       or (is_all_asleep(look.members) and look.members == @last.members))
 }

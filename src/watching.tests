@@ -8,7 +8,7 @@ import ./budget { Budget }
 import ./redirects { Redirects }
 import ./run { Ending, Run, Times }
 import ./samples { bare_proc }
-import ./student { Program, Student }
+import ./runner { Program, Runner }
 
 with Exec, Scripts = FakeExec.new(),
   Net = FakeStreams.new(),
@@ -180,8 +180,8 @@ fn watch(workers: List<Worker>) -> Run {
     ram_bytes: 1024 * allowed_kib,
   }
 
-  (outcome, _) = with Student = take program {
-    tasks.race(() => Student.run(0, budget), () => play(workers))
+  (outcome, _) = with Runner = take program {
+    tasks.race(() => Runner.run(0, budget), () => play(workers))
   }
 
   :ran(run) = outcome else panic("the program can be watched")

@@ -9,7 +9,7 @@ with Exec, Scripts = FakeExec.new(),
   Process, ProcessControl = FakeProcess.new(),
   Fs, Disk, FileInfo, FileControl = bare_proc()
 
-fn run_on_cpu_2(redirects: Redirects = Redirects {}) -> Student.run {
+fn run_on_cpu_2(redirects: Redirects = Redirects {}) -> Runner.run {
   var program = Program { words: ["sort", "-n"], redirects }
   program.run(2, Budget {
     processor_ms: 1000,
@@ -54,7 +54,7 @@ test "nothing is run on a kernel that doesn't list children, or time its queues"
 }
 
 // The fake program doesn't write to its files, so this does it after a while.
-fn run_writing(output: Str, errors: Str, after: Duration) -> Student.run {
+fn run_writing(output: Str, errors: Str, after: Duration) -> Runner.run {
   sim.set_max_delay(0ms)
   (outcome, _) = tasks.all(
     () => run_on_cpu_2(Redirects { output: "o", errors: "e" }),

@@ -22,7 +22,7 @@ const time_to_die = 30s
 // This is shorter, since a grader that's been interrupted still has its report to write.
 const time_to_die_if_abandoned = 5s
 
-pub port Student {
+pub port Runner {
   run(cpu: Int, budget: Budget) within forever -> ran(Run) | failed(Trouble)
 }
 
@@ -33,8 +33,8 @@ pub data Program {
   outputs: Outputs = Outputs(),
 }
 
-pub Program is Student {
-  fn run(edit self, cpu: Int, budget: Budget) -> Student.run {
+pub Program is Runner {
+  fn run(edit self, cpu: Int, budget: Budget) -> Runner.run {
     run = @measure(cpu, budget) catch failure {
       return :failed(match failure {
         Trouble(trouble) => trouble
