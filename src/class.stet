@@ -5,9 +5,9 @@ import tasks
 import ./bench { Trouble }
 import ./exercise { Exercise }
 import ./gradebook
+import ./history { History }
 import ./marks { Mark }
 import ./record
-import ./report
 import ./roster { Student, Test }
 
 pub data Class {
@@ -80,9 +80,9 @@ fn Class.take_up(self, student: Student, test: Test) -> Mark {
   claim before record.judge_and_keep(exercise, whose, judged, results, earlier) {
     (exercise, whose, results) == (@exercise, student, @results)
       and identical(judged, test)
-      and report.attempts_used(earlier) < @exercise.max_attempts
+      and earlier.used < @exercise.max_attempts
       and every record.load(_, _, _) returned kept {
-        if kept is some(found) { earlier == found.attempts } else { earlier.is_empty() }
+        if kept is some(found) { earlier == found.history } else { earlier.paragraphs.is_empty() }
       }
   }
 
@@ -100,8 +100,7 @@ fn Class.take_up(self, student: Student, test: Test) -> Mark {
   claim if succeeds and record.judge_and_keep never called {
     bench.is_interrupted returned true or any record.load(_, _, _) returned kept {
       kept is some(found)
-        and (found.mark != :unable_to_judge
-          or report.attempts_used(found.attempts) >= @exercise.max_attempts)
+        and (found.mark != :unable_to_judge or found.history.used >= @exercise.max_attempts)
     }
   }
 
@@ -119,7 +118,7 @@ fn Class.take_up(self, student: Student, test: Test) -> Mark {
   if bench.is_interrupted() { return kept?.mark else :not_run }
 
   if @is_resumed { record.discard_outputs(@results, student, test) }
-  record.judge_and_keep(@exercise, student, test, @results, kept?.attempts else [])
+  record.judge_and_keep(@exercise, student, test, @results, kept?.history else History.empty())
 }
 
 // Prints the student's row, and returns the results in it.

@@ -7,6 +7,7 @@ import ./answers
 import ./bench { Trouble }
 import ./exercise { Exercise }
 import ./grading
+import ./history { History }
 import ./marks { Mark }
 import ./promises
 import ./redirects { Redirects }
@@ -16,12 +17,12 @@ import ./runner { Program, Runner }
 
 const kept_output_bytes = 100_000
 
-// What a record says. Each attempt is its paragraph of the report.
-pub data Record { mark: Mark, attempts: List<Text> }
+// What a record says.
+pub data Record { mark: Mark, history: History }
 
 // An undecided test is taken up again only while the exercise allows another attempt.
 pub fn Record.is_open(self, exercise: Exercise) -> Bool {
-  @mark == :unable_to_judge and report.attempts_used(@attempts) < exercise.max_attempts
+  @mark == :unable_to_judge and @history.has_attempt_left(exercise)
 }
 
 fn file(results: Path, student: Student, test: Test, extension: Str) -> Path {
@@ -95,7 +96,7 @@ pub fn load(results: Path, student: Student, test: Test) -> Record? {
   rest = saved.strip_prefix(heading(student.name, test.name))
     else fail Trouble { reason: "{path} doesn't begin with the student's and the test's names" }
   mark = final_mark(rest) else fail Trouble { reason: "{path} doesn't end with a result" }
-  Record { mark, attempts: report.attempts_in(rest.utf8_lossy()) }
+  Record { mark, history: History.from_report(rest.utf8_lossy()) }
 }
 
 pub fn say_no_attempts_left(results: Path, student: Student, test: Test) {
@@ -128,9 +129,9 @@ pub fn judge_and_keep(
   student: Student,
   test: Test,
   results: Path,
-  earlier: [Text] = [],
+  earlier: History,
 ) -> Mark {
-  require report.attempts_used(earlier) < exercise.max_attempts
+  require earlier.used < exercise.max_attempts
 
   // A pass takes a last attempt that was within time, and then a match between its output and the
   // answer. Nothing is run after that check, and a match is never denied its pass.
@@ -149,9 +150,9 @@ pub fn judge_and_keep(
   }
 
   // The earlier attempts count against the cap, apart from failed starts, and nothing else does.
-  claim before grading.make_attempts(_, used) { used == report.attempts_used(earlier) }
+  claim before grading.make_attempts(_, used) { used == earlier.used }
   claim every grading.make_attempts(_, _) returned made {
-    report.attempts_used(earlier) + made.size <= exercise.max_attempts
+    earlier.used + made.size <= exercise.max_attempts
   }
 
   // If the last attempt wasn't within time, what it printed makes no difference.
@@ -185,9 +186,7 @@ pub fn judge_and_keep(
     redirects: Redirects { input: test.input, output, errors },
   }
 
-  attempts = with Runner = edit program {
-    grading.make_attempts(exercise, report.attempts_used(earlier))
-  }
+  attempts = with Runner = edit program { grading.make_attempts(exercise, earlier.used) }
 
   tasks.uncanceled(forever, () => {
     mark = marks.by_ending(exercise, attempts[attempts.size - 1]) else {

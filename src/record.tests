@@ -15,7 +15,7 @@ with Bench = FakeBench { calibrations: [timed(5000, 8000)] },
 fn sit(
   answer: Str,
   processor_ms: Int = 1000,
-  earlier: [Text] = [],
+  earlier: History = History.empty(),
   act: fn() fails io.Error,
 ) -> Mark {
   sim.set_max_delay(0ms)
@@ -94,7 +94,7 @@ test "one attempt's answer and another's time don't add up to a pass" {
 
 test "a record keeps the earlier attempts, and only those that are left are made" {
   Bench.calibrations = [timed(5000, 8000), timed(9000, 8000)]
-  earlier: List<Text> = ["Attempt 1 of at most 3\n  Abandoned    the grader was interrupted"]
+  earlier = History.from_report("Attempt 1 of at most 3\n  Abandoned    the grader was interrupted")
   expect sit("", 9000, earlier, () => {}) == :unable_to_judge
   expect Exec.calls.size == 2
 
@@ -144,10 +144,10 @@ test "a record reads back, even if its names look like parts of one" {
   text = report.write(sorting(), [:abandoned(bench.interrupted())])
   io.make_folders("r/{name}")
   io.save("r/{name}/{name}.txt", contents(name, name, text, mark))
-  expect load_for(name, name) == Record {
-    mark,
-    attempts: ["Attempt 1 of at most 3\n  Abandoned    the grader was interrupted"],
-  }
+  found = load_for(name, name) else panic("the record was saved")
+  expect found.mark == mark
+  expect found.history.paragraphs
+    == ["Attempt 1 of at most 3\n  Abandoned    the grader was interrupted"]
 }
 
 test "output files aren't a record" {

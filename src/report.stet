@@ -5,10 +5,10 @@ import ./by_hand
 import ./calibration { Micros }
 import ./exercise { Exercise }
 import ./grading { Attempt, Attempts }
+import ./history { History }
 import ./limit
 import ./report_spec
 import ./run { Ending, Times }
-import ./runner
 import ./verdict { Trial }
 
 type Tenths = Decimal(1)
@@ -215,53 +215,34 @@ fn conclusion(exercise: Exercise, attempts: Attempts) -> Text {
   "Verdict: {grading.final_verdict(exercise, attempts).words}"
 }
 
-fn paragraphs(exercise: Exercise, attempts: Attempts, earlier: [Text] = []) -> List<Text> {
+fn paragraphs(
+  exercise: Exercise,
+  attempts: Attempts,
+  earlier: History = History.empty(),
+) -> List<Text> {
   // Every attempt has a paragraph, in order, between the terms and the verdict.
-  claim result.size == earlier.size + attempts.size + 2
+  spec kept = earlier.paragraphs
+  claim result.size == kept.size + attempts.size + 2
   claim result[0] == report_spec.terms(exercise)
-  claim every index in 0..earlier.size { result[index + 1] == earlier[index] }
+  claim every index in 0..kept.size { result[index + 1] == kept[index] }
   claim every index in 0..attempts.size {
-    number = attempts_used(earlier) + index + 1
-    result[earlier.size + index + 1] == describe_attempt(exercise, number, attempts[index])
+    number = earlier.used + index + 1
+    result[kept.size + index + 1] == describe_attempt(exercise, number, attempts[index])
   }
 
-  claim result[earlier.size + attempts.size + 1] == conclusion(exercise, attempts)
+  claim result[kept.size + attempts.size + 1] == conclusion(exercise, attempts)
 
   var written: List<Text> = [terms(exercise)]
-  written.extend(earlier)
+  written.extend(earlier.paragraphs)
   for index, attempt in attempts {
-    written.push(describe_attempt(exercise, attempts_used(earlier) + index + 1, attempt))
+    written.push(describe_attempt(exercise, earlier.used + index + 1, attempt))
   }
 
   written.push(conclusion(exercise, attempts))
   written
 }
 
-// `earlier` has the paragraphs of the attempts that these carry on from.
-pub fn write(exercise: Exercise, attempts: Attempts, earlier: [Text] = []) -> Text {
+// `earlier` has the attempts that these carry on from.
+pub fn write(exercise: Exercise, attempts: Attempts, earlier: History = History.empty()) -> Text {
   paragraphs(exercise, attempts, earlier).join("\n\n") + "\n"
-}
-
-// Finds each attempt's paragraph in a report that was written earlier.
-pub fn attempts_in(report: Str) -> List<Text> {
-  var found = List<Text>()
-  for line in report.lines() {
-    if line.starts_with("Attempt ") {
-      found.push(line)
-    } else if line.starts_with(" ") and not found.is_empty() {
-      found[found.size - 1].add("\n{line}")
-    }
-  }
-
-  found
-}
-
-fn counts_against_cap(paragraph: Str) -> Bool {
-  (_, some(reason)) = paragraph.cut_text("\n  Abandoned    ") else return true
-  not runner.is_failure_to_start(reason)
-}
-
-// Every attempt in these paragraphs counts, unless its program couldn't be started.
-pub fn attempts_used(earlier: [Text]) -> Size {
-  earlier.count(paragraph => counts_against_cap(paragraph))
 }

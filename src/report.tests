@@ -138,7 +138,7 @@ test "a report that carries on from another reads as if it had been written at o
     on_teachers_computer(ran(1000)),
   ]
   made = each(1, 2)
-  earlier = attempts_in(write(sorting(), attempts[..made]))
+  earlier = History.from_report(write(sorting(), attempts[..made]))
   expect write(sorting(), attempts[made..], earlier) == write(sorting(), attempts)
 }
 
@@ -149,6 +149,6 @@ test "a report's attempts are found again, whole" (
 ) {
   measured = ([first] + others).map(trial => Attempt.measured(0, trial))
   attempts = measured + [Attempt.abandoned(bench.interrupted())]
-  expect attempts_in(write(exercise, attempts))
+  expect History.from_report(write(exercise, attempts)).paragraphs
     == paragraphs(exercise, attempts)[1..attempts.size + 1]
 }

@@ -5,6 +5,7 @@ import net
 import tasks
 import ./bench { Trouble }
 import ./budget { Budget }
+import ./failed_start
 import ./outputs { Outputs }
 import ./processes
 import ./redirects { Redirects }
@@ -55,18 +56,8 @@ fn output_stream(file: Path?) -> exec.Stdio {
 fn as_connection(input: io.File) -> net.Conn {
   match Exec.from_file(input.handle, 0) {
     :ok(connection) => connection
-    :failed(cause) => fail unable_to_start("{cause}")
+    :failed(cause) => fail failed_start.because("{cause}")
   }
-}
-
-// Records keep these words, and resuming looks for them, even in an older grader's.
-const start_failed = "couldn't start the program: "
-const not_runnable = "the program is neither a binary nor a script with a #! line"
-
-fn unable_to_start(cause: Str) -> Trouble { Trouble { reason: "{start_failed}{cause}" } }
-
-pub fn is_failure_to_start(reason: Str) -> Bool {
-  reason.starts_with(start_failed) or reason == not_runnable
 }
 
 // In a tree, a keeper process stands above the program. It adopts the program's orphans, so their
@@ -84,9 +75,9 @@ fn Program.start(self, cpu: Int, input: io.File?) -> exec.Child {
 
   match exec.start(exec.any_command(@words), options) {
     :started(child) => child
-    :not_runnable => fail Trouble { reason: not_runnable }
+    :not_runnable => fail failed_start.not_runnable()
     :failed(:canceled) => fail bench.interrupted()
-    :failed(cause) => fail unable_to_start("{cause}")
+    :failed(cause) => fail failed_start.because("{cause}")
   }
 }
 
@@ -210,7 +201,10 @@ fn Program.measure(edit self, cpu: Int, budget: Budget) -> Run {
   @outputs = Outputs.open(@redirects)
 
   // This stays open until the run is over, so that the program isn't charged for freeing it.
-  input = @redirects.copy_input() catch e { fail unable_to_start("couldn't copy its input: {e}") }
+  input = @redirects.copy_input() catch e {
+    fail failed_start.because("couldn't copy its input: {e}")
+  }
+
   child = @start(cpu, input)
   run = see_to_end(child, cpu, budget, @outputs) catch failure {
     // It has to be gone before its files are cut, or it would lengthen them again.
