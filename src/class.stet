@@ -7,7 +7,7 @@ import ./exercise { Exercise }
 import ./gradebook
 import ./history { History }
 import ./marks { Mark }
-import ./record
+import ./record { Place }
 import ./roster { Student, Test }
 
 pub data Class {
@@ -42,7 +42,9 @@ pub fn Class.open_results(self) -> io.Lock {
   lock = io.lock("{@results}/")
   if @is_resumed {
     for student in @students {
-      for test in @tests { _ = record.load(@results, student, test) }
+      for test in @tests {
+        _ = record.load(Place { results: @results, student: student.name, test: test.name })
+      }
     }
   }
 
@@ -54,15 +56,14 @@ fn print(line: [u8]) { tasks.uncanceled(forever, () => io.write_stdout(line)) }
 
 // Returns the recorded result if it stands, and otherwise judges the test, unless it's too late.
 fn Class.take_up(self, student: Student, test: Test) -> Mark {
+  spec own = Place { results: @results, student: student.name, test: test.name }
   claim record.load.calls.size == if @is_resumed { 1 } else { 0 }
-  claim before record.load(results, whose, loaded) {
-    (results, whose) == (@results, student) and identical(loaded, test)
-  }
+  claim before record.load(loaded) { identical(loaded, own) }
 
   // A result that was decided stands. Nothing is run for it, and no file is changed.
   claim never uses files except [record.load, record.discard_outputs, record.judge_and_keep]
   claim never uses programs except [record.judge_and_keep]
-  claim every record.load(_, _, _) returned kept {
+  claim every record.load(_) returned kept {
     if kept is some(found) and found.mark != :unable_to_judge {
       succeeds
         and result == found.mark
@@ -71,17 +72,16 @@ fn Class.take_up(self, student: Student, test: Test) -> Mark {
     }
   }
 
-  claim before record.discard_outputs(results, whose, discarded) {
-    (results, whose) == (@results, student) and identical(discarded, test)
-  }
+  claim before record.discard_outputs(discarded) { identical(discarded, own) }
 
   // A test carries on from all the attempts in its record, and only if another is allowed.
   claim record.judge_and_keep.calls.size <= 1
-  claim before record.judge_and_keep(exercise, whose, judged, results, earlier) {
-    (exercise, whose, results) == (@exercise, student, @results)
+  claim before record.judge_and_keep(exercise, words, judged, kept_at, earlier) {
+    (exercise, words) == (@exercise, student.words)
+      and identical(kept_at, own)
       and identical(judged, test)
       and earlier.used < @exercise.max_attempts
-      and every record.load(_, _, _) returned kept {
+      and every record.load(_) returned kept {
         if kept is some(found) { earlier == found.history } else { earlier.paragraphs.is_empty() }
       }
   }
@@ -90,7 +90,7 @@ fn Class.take_up(self, student: Student, test: Test) -> Mark {
   claim if succeeds and record.judge_and_keep called { record.judge_and_keep returned (result) }
   claim if succeeds and record.judge_and_keep never called {
     if @is_resumed {
-      any record.load(_, _, _) returned kept { result == (kept?.mark else :not_run) }
+      any record.load(_) returned kept { result == (kept?.mark else :not_run) }
     } else {
       result == :not_run
     }
@@ -98,27 +98,24 @@ fn Class.take_up(self, student: Student, test: Test) -> Mark {
 
   // Only an interruption, or the cap on attempts, leaves an undecided test as it was.
   claim if succeeds and record.judge_and_keep never called {
-    bench.is_interrupted returned true or any record.load(_, _, _) returned kept {
+    bench.is_interrupted returned true or any record.load(_) returned kept {
       kept is some(found)
         and (found.mark != :unable_to_judge or found.history.used >= @exercise.max_attempts)
     }
   }
 
-  kept = if @is_resumed {
-    tasks.uncanceled(forever, () => record.load(@results, student, test))
-  } else {
-    none
-  }
+  place = Place { results: @results, student: student.name, test: test.name }
+  kept = if @is_resumed { tasks.uncanceled(forever, () => record.load(place)) } else { none }
 
   if kept is some(found) and not found.is_open(@exercise) {
-    if found.mark == :unable_to_judge { record.say_no_attempts_left(@results, student, test) }
+    if found.mark == :unable_to_judge { record.say_no_attempts_left(place) }
     return found.mark
   }
 
   if bench.is_interrupted() { return kept?.mark else :not_run }
 
-  if @is_resumed { record.discard_outputs(@results, student, test) }
-  record.judge_and_keep(@exercise, student, test, @results, kept?.history else History.empty())
+  if @is_resumed { record.discard_outputs(place) }
+  record.judge_and_keep(@exercise, student.words, test, place, kept?.history else History.empty())
 }
 
 // Prints the student's row, and returns the results in it.

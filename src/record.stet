@@ -12,7 +12,7 @@ import ./marks { Mark }
 import ./promises
 import ./redirects { Redirects }
 import ./report
-import ./roster { Student, Test }
+import ./roster { Test }
 import ./runner { Program, Runner }
 
 const kept_output_bytes = 100_000
@@ -25,12 +25,17 @@ pub fn Record.is_open(self, exercise: Exercise) -> Bool {
   @mark == :unable_to_judge and @history.has_attempt_left(exercise)
 }
 
-fn file(results: Path, student: Student, test: Test, extension: Str) -> Path {
-  "{results}/{student.name}/{test.name}.{extension}"
-}
+// Names one record: a student's, for one test, in a results folder.
+pub data Place { results: Path, student: Text, test: Text }
 
-fn heading(student: Str, test: Str) -> List<u8> {
-  system.raw_name_bytes("Student: {student}\nTest: {test}\n")
+fn Place.folder(self) -> Path { "{@results}/{@student}" }
+
+fn Place.file(self) -> Path { "{@folder()}/{@test}.txt" }
+fn Place.output(self) -> Path { "{@folder()}/{@test}.out" }
+fn Place.errors(self) -> Path { "{@folder()}/{@test}.err" }
+
+fn heading(place: Place) -> List<u8> {
+  system.raw_name_bytes("Student: {place.student}\nTest: {place.test}\n")
 }
 
 fn result_line(mark: Mark) -> Text {
@@ -43,10 +48,10 @@ fn result_line(mark: Mark) -> Text {
   "Result: {mark.words()}{place}\n"
 }
 
-fn contents(student: Str, test: Str, report_text: Str, mark: Mark) -> List<u8> {
+fn contents(place: Place, report_text: Str, mark: Mark) -> List<u8> {
   claim result.ends_with(result_line(mark))
 
-  concat([heading(student, test), report_text, result_line(mark)])
+  concat([heading(place), report_text, result_line(mark)])
 }
 
 // Returns none unless the last line is just what the grader writes for a result.
@@ -64,51 +69,57 @@ fn final_mark(text: [u8]) -> Mark? {
 }
 
 // Returns none only if nothing has the record's name, and nothing is in the way of its folder.
-fn saved_bytes(results: Path, student: Student, test: Test) -> List<u8>? {
-  path = file(results, student, test, "txt")
+fn saved_bytes(place: Place) -> List<u8>? {
+  path = place.file()
   if io.exists(path) { return file_details.open_regular_file(path).read_all() }
 
-  own: Path = "{results}/{student.name}"
+  own = place.folder()
   if io.exists(own) and io.stat(own)?.kind != :folder { fail io.error(path, :not_folder) }
   none
 }
 
 // Returns none if there's no record. Fails if there's one that can't be read, or is damaged.
-pub fn load(results: Path, student: Student, test: Test) -> Record? {
+pub fn load(place: Place) -> Record? {
   claim never uses files except [files.read]
 
   // The result is the one that the file ends with, and the file begins with these two names.
   claim if succeeds {
-    any saved_bytes(folder, whose, which) returned bytes {
-      (folder, whose) == (results, student)
-        and identical(which, test)
+    any saved_bytes(which) returned bytes {
+      identical(which, place)
         and (bytes is none) == (result is none)
         and if bytes is some(text) and result is some(found) {
-          text.starts_with(heading(student.name, test.name))
+          text.starts_with(heading(place))
             and text.ends_with(result_line(found.mark))
             and found.mark != :not_run
         }
     }
   }
 
-  saved = try saved_bytes(results, student, test)
-  path = file(results, student, test, "txt")
-  rest = saved.strip_prefix(heading(student.name, test.name))
+  saved = try saved_bytes(place)
+  path = place.file()
+  rest = saved.strip_prefix(heading(place))
     else fail Trouble { reason: "{path} doesn't begin with the student's and the test's names" }
   mark = final_mark(rest) else fail Trouble { reason: "{path} doesn't end with a result" }
   Record { mark, history: History.from_report(rest.utf8_lossy()) }
 }
 
-pub fn say_no_attempts_left(results: Path, student: Student, test: Test) {
-  path = file(results, student, test, "txt")
-  Log.line("fairlimit: {system.unquoted_line(path.display())}: no attempts left")
+pub fn say_no_attempts_left(place: Place) {
+  Log.line("fairlimit: {system.unquoted_line(place.file().display())}: no attempts left")
 }
 
 // They're removed and not emptied, since an earlier program may have linked one to another file.
-pub fn discard_outputs(results: Path, student: Student, test: Test) {
+pub fn discard_outputs(place: Place) {
   tasks.uncanceled(forever, () => {
-    io.remove(file(results, student, test, "out"), durable: false)
-    io.remove(file(results, student, test, "err"), durable: false)
+    io.remove(place.output(), durable: false)
+    io.remove(place.errors(), durable: false)
+  })
+}
+
+// Makes the record's two output files, which mustn't be there yet.
+fn create_outputs(place: Place) {
+  tasks.uncanceled(forever, () => {
+    io.make_folders(place.folder())
+    for path in [place.output(), place.errors()] { _ = io.create_new(path, replacing: none) }
   })
 }
 
@@ -123,12 +134,12 @@ fn by_answer(output: io.File, answer: Path) -> Mark {
 }
 
 // Fails only if the record can't be written. A test that's interrupted still gets one.
-// `earlier` has the attempts of the record that this one replaces.
+// `words` is the student's command, and `earlier` is from the record that this one replaces.
 pub fn judge_and_keep(
   exercise: Exercise,
-  student: Student,
+  words: [Text],
   test: Test,
-  results: Path,
+  place: Place,
   earlier: History,
 ) -> Mark {
   require earlier.used < exercise.max_attempts
@@ -138,7 +149,7 @@ pub fn judge_and_keep(
   claim grading.make_attempts.calls.size <= 1
   claim never uses Runner except [grading.make_attempts]
   claim before answers.first_difference(given, wanted) {
-    given.name == file(results, student, test, "out").display()
+    given.name == place.output().display()
       and wanted.name == test.answer.display()
       and any grading.make_attempts(graded, _) returned made {
         graded == exercise and promises.is_fair(exercise, made, :within_time)
@@ -167,36 +178,30 @@ pub fn judge_and_keep(
   claim if succeeds {
     any grading.make_attempts(_, _) returned made {
       any io.save(path, saved, _) returned _ {
-        path == file(results, student, test, "txt")
-          and saved
-            == contents(student.name, test.name, report.write(exercise, made, earlier), result)
+        path == place.file()
+          and saved == contents(place, report.write(exercise, made, earlier), result)
       }
     }
   }
 
-  output = file(results, student, test, "out")
-  errors = file(results, student, test, "err")
-  tasks.uncanceled(forever, () => {
-    io.make_folders("{results}/{student.name}")
-    for path in [output, errors] { _ = io.create_new(path, replacing: none) }
-  })
-
+  create_outputs(place)
   var program = Program {
-    words: student.words,
-    redirects: Redirects { input: test.input, output, errors },
+    words,
+    redirects: Redirects { input: test.input, output: place.output(), errors: place.errors() },
   }
 
   attempts = with Runner = edit program { grading.make_attempts(exercise, earlier.used) }
 
   tasks.uncanceled(forever, () => {
     mark = marks.by_ending(exercise, attempts[attempts.size - 1]) else {
-      printed = program.outputs.opened_as(output) else panic("a program that ran had its output")
+      printed =
+        program.outputs.opened_as(place.output()) else panic("a program that ran had its output")
       by_answer(printed, test.answer)
     }
 
     _ = program.outputs.cut_to(kept_output_bytes)
-    text = contents(student.name, test.name, report.write(exercise, attempts, earlier), mark)
-    io.save(file(results, student, test, "txt"), text)
+    text = contents(place, report.write(exercise, attempts, earlier), mark)
+    io.save(place.file(), text)
     mark
   })
 }

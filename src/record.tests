@@ -26,13 +26,13 @@ fn sit(
     resource_usage: (1000 * processor_ms, 0, none),
   })
 
-  ann = Student { name: "ann", words: ["sh", "s/ann"] }
+  place = Place { results: "r", student: "ann", test: "a" }
   (mark, _) = tasks.all(
     () => judge_and_keep(
       sorting(),
-      ann,
+      ["sh", "s/ann"],
       Test { name: "a", input: "t/a.in", answer: "t/a.out" },
-      "r",
+      place,
       earlier,
     ),
     () => {
@@ -127,7 +127,7 @@ test "there's no result without a record" {
 }
 
 fn load_for(student: Str = "ann", test: Str = "a") -> Record? {
-  load("r", Student { name: student, words: [] }, Test { name: test, input: "in", answer: "out" })
+  load(Place { results: "r", student, test })
 }
 
 test "a record reads back, even if its names look like parts of one" {
@@ -142,8 +142,9 @@ test "a record reads back, even if its names look like parts of one" {
   )
   name = each("a", "a\nAttempt 1 of at most 3", "a\nResult: passed")
   text = report.write(sorting(), [:abandoned(bench.interrupted())])
+  place = Place { results: "r", student: name, test: name }
   io.make_folders("r/{name}")
-  io.save("r/{name}/{name}.txt", contents(name, name, text, mark))
+  io.save("r/{name}/{name}.txt", contents(place, text, mark))
   found = load_for(name, name) else panic("the record was saved")
   expect found.mark == mark
   expect found.history.paragraphs
