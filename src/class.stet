@@ -6,6 +6,7 @@ import ./bench { Trouble }
 import ./exercise { Exercise }
 import ./gradebook
 import ./history { History }
+import ./marking
 import ./marks { Mark }
 import ./record { Place }
 import ./roster { Student, Test }
@@ -61,22 +62,22 @@ fn Class.take_up(self, student: Student, test: Test) -> Mark {
   claim before record.load(loaded) { identical(loaded, own) }
 
   // A result that was decided stands. Nothing is run for it, and no file is changed.
-  claim never uses files except [record.load, record.discard_outputs, record.judge_and_keep]
-  claim never uses programs except [record.judge_and_keep]
+  claim never uses files except [record.load, record.discard_outputs, marking.judge_and_keep]
+  claim never uses programs except [marking.judge_and_keep]
   claim every record.load(_) returned kept {
     if kept is some(found) and found.mark != :unable_to_judge {
       succeeds
         and result == found.mark
         and record.discard_outputs never called
-        and record.judge_and_keep never called
+        and marking.judge_and_keep never called
     }
   }
 
   claim before record.discard_outputs(discarded) { identical(discarded, own) }
 
   // A test carries on from all the attempts in its record, and only if another is allowed.
-  claim record.judge_and_keep.calls.size <= 1
-  claim before record.judge_and_keep(exercise, words, judged, kept_at, earlier) {
+  claim marking.judge_and_keep.calls.size <= 1
+  claim before marking.judge_and_keep(exercise, words, judged, kept_at, earlier) {
     (exercise, words) == (@exercise, student.words)
       and identical(kept_at, own)
       and identical(judged, test)
@@ -87,8 +88,8 @@ fn Class.take_up(self, student: Student, test: Test) -> Mark {
   }
 
   // The result is the one that was just recorded, or else the one in the old record, if any.
-  claim if succeeds and record.judge_and_keep called { record.judge_and_keep returned (result) }
-  claim if succeeds and record.judge_and_keep never called {
+  claim if succeeds and marking.judge_and_keep called { marking.judge_and_keep returned (result) }
+  claim if succeeds and marking.judge_and_keep never called {
     if @is_resumed {
       any record.load(_) returned kept { result == (kept?.mark else :not_run) }
     } else {
@@ -97,7 +98,7 @@ fn Class.take_up(self, student: Student, test: Test) -> Mark {
   }
 
   // Only an interruption, or the cap on attempts, leaves an undecided test as it was.
-  claim if succeeds and record.judge_and_keep never called {
+  claim if succeeds and marking.judge_and_keep never called {
     bench.is_interrupted returned true or any record.load(_) returned kept {
       kept is some(found)
         and (found.mark != :unable_to_judge or found.history.used >= @exercise.max_attempts)
@@ -115,7 +116,7 @@ fn Class.take_up(self, student: Student, test: Test) -> Mark {
   if bench.is_interrupted() { return kept?.mark else :not_run }
 
   if @is_resumed { record.discard_outputs(place) }
-  record.judge_and_keep(@exercise, student.words, test, place, kept?.history else History.empty())
+  marking.judge_and_keep(@exercise, student.words, test, place, kept?.history else History.empty())
 }
 
 // Prints the student's row, and returns the results in it.

@@ -1,21 +1,13 @@
-// Judges one student on one test, and keeps the record of it for appeals.
+// The files that are kept for appeals. A record has a student's and a test's names, the report and
+// the result. The last attempt's output and errors are beside it.
 import file_details
 import io
 import system
 import tasks
-import ./answers
 import ./bench { Trouble }
 import ./exercise { Exercise }
-import ./grading
 import ./history { History }
 import ./marks { Mark }
-import ./promises
-import ./redirects { Redirects }
-import ./report
-import ./roster { Test }
-import ./runner { Program, Runner }
-
-const kept_output_bytes = 100_000
 
 // What a record says.
 pub data Record { mark: Mark, history: History }
@@ -30,9 +22,9 @@ pub data Place { results: Path, student: Text, test: Text }
 
 fn Place.folder(self) -> Path { "{@results}/{@student}" }
 
-fn Place.file(self) -> Path { "{@folder()}/{@test}.txt" }
-fn Place.output(self) -> Path { "{@folder()}/{@test}.out" }
-fn Place.errors(self) -> Path { "{@folder()}/{@test}.err" }
+pub fn Place.file(self) -> Path { "{@folder()}/{@test}.txt" }
+pub fn Place.output(self) -> Path { "{@folder()}/{@test}.out" }
+pub fn Place.errors(self) -> Path { "{@folder()}/{@test}.err" }
 
 fn heading(place: Place) -> List<u8> {
   system.raw_name_bytes("Student: {place.student}\nTest: {place.test}\n")
@@ -48,10 +40,14 @@ fn result_line(mark: Mark) -> Text {
   "Result: {mark.words()}{place}\n"
 }
 
-fn contents(place: Place, report_text: Str, mark: Mark) -> List<u8> {
+pub fn contents(place: Place, report_text: Str, mark: Mark) -> List<u8> {
   claim result.ends_with(result_line(mark))
 
   concat([heading(place), report_text, result_line(mark)])
+}
+
+pub fn save(place: Place, report_text: Str, mark: Mark) {
+  io.save(place.file(), contents(place, report_text, mark))
 }
 
 // Returns none unless the last line is just what the grader writes for a result.
@@ -116,92 +112,9 @@ pub fn discard_outputs(place: Place) {
 }
 
 // Makes the record's two output files, which mustn't be there yet.
-fn create_outputs(place: Place) {
+pub fn create_outputs(place: Place) {
   tasks.uncanceled(forever, () => {
     io.make_folders(place.folder())
     for path in [place.output(), place.errors()] { _ = io.create_new(path, replacing: none) }
-  })
-}
-
-// An answer that can no longer be read isn't the student's fault, and doesn't stop the class.
-fn by_answer(output: io.File, answer: Path) -> Mark {
-  difference = answers.first_difference(output, io.open(answer)) catch e {
-    io.print_error("fairlimit: couldn't check an answer: {e}")
-    return :unable_to_judge
-  }
-
-  if difference is some(line) { :wrong_answer(line) } else { :passed }
-}
-
-// Fails only if the record can't be written. A test that's interrupted still gets one.
-// `words` is the student's command, and `earlier` is from the record that this one replaces.
-pub fn judge_and_keep(
-  exercise: Exercise,
-  words: [Text],
-  test: Test,
-  place: Place,
-  earlier: History,
-) -> Mark {
-  require earlier.used < exercise.max_attempts
-
-  // A pass takes a last attempt that was within time, and then a match between its output and the
-  // answer. Nothing is run after that check, and a match is never denied its pass.
-  claim grading.make_attempts.calls.size <= 1
-  claim never uses Runner except [grading.make_attempts]
-  claim before answers.first_difference(given, wanted) {
-    given.name == place.output().display()
-      and wanted.name == test.answer.display()
-      and any grading.make_attempts(graded, _) returned made {
-        graded == exercise and promises.is_fair(exercise, made, :within_time)
-      }
-  }
-
-  claim if succeeds {
-    (result == :passed) == (answers.first_difference returned none)
-  }
-
-  // The earlier attempts count against the cap, apart from failed starts, and nothing else does.
-  claim before grading.make_attempts(_, used) { used == earlier.used }
-  claim every grading.make_attempts(_, _) returned made {
-    earlier.used + made.size <= exercise.max_attempts
-  }
-
-  // If the last attempt wasn't within time, what it printed makes no difference.
-  claim if succeeds {
-    every grading.make_attempts(_, _) returned made {
-      if marks.by_ending(exercise, made[made.size - 1]) is some(ended) { result == ended }
-    }
-  }
-
-  // There's no result until its record has been saved, with the report of all the attempts.
-  claim io.save.calls.size <= 1
-  claim if succeeds {
-    any grading.make_attempts(_, _) returned made {
-      any io.save(path, saved, _) returned _ {
-        path == place.file()
-          and saved == contents(place, report.write(exercise, made, earlier), result)
-      }
-    }
-  }
-
-  create_outputs(place)
-  var program = Program {
-    words,
-    redirects: Redirects { input: test.input, output: place.output(), errors: place.errors() },
-  }
-
-  attempts = with Runner = edit program { grading.make_attempts(exercise, earlier.used) }
-
-  tasks.uncanceled(forever, () => {
-    mark = marks.by_ending(exercise, attempts[attempts.size - 1]) else {
-      printed =
-        program.outputs.opened_as(place.output()) else panic("a program that ran had its output")
-      by_answer(printed, test.answer)
-    }
-
-    _ = program.outputs.cut_to(kept_output_bytes)
-    text = contents(place, report.write(exercise, attempts, earlier), mark)
-    io.save(place.file(), text)
-    mark
   })
 }
