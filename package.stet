@@ -8,4 +8,4 @@ limits src/main.stet
   may edit args, $TMPDIR, /tmp/tmp-*
   may run anything
   only src/runner may use exec.any_command
-  only src/roster may use system.Path.any_links
+  only src/results_folder may use system.Path.any_links

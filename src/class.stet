@@ -1,56 +1,16 @@
 // Grades each student on each test, and prints the table.
-import file_details
 import io
 import tasks
-import ./bench { Trouble }
+import ./bench
 import ./exercise { Exercise }
 import ./gradebook
 import ./history { History }
 import ./marking
 import ./marks { Mark }
 import ./record { Place }
-import ./roster { Student, Test }
+import ./roster { Roster, Student, Test }
 
-pub data Class {
-  exercise: Exercise,
-  students: List<Student>,
-  tests: List<Test>,
-  results: Path,
-  is_resumed: Bool = false,
-}
-
-// Fails if the name is taken, so that earlier records are never mixed with these or written over.
-fn make_results_folder(results: Path) {
-  file_details.make_folder(results, 0o777) catch io.Error { reason: :missing, .. } {
-    io.make_folders(results)
-  }
-}
-
-// Makes a new results folder, or checks one that's resumed, so that it's refused before any run.
-//
-// Hold the lock while grading. Otherwise two graders could both find a test open, and the later one
-// would write over what the other had decided.
-pub fn Class.open_results(self) -> io.Lock {
-  claim never uses files except [files.read, make_results_folder, io.lock]
-  claim if @is_resumed { make_results_folder never called }
-
-  if not @is_resumed {
-    make_results_folder(@results)
-  } else if io.stat(@results)?.kind != :folder {
-    fail Trouble { reason: "there's no results folder {@results} to resume" }
-  }
-
-  lock = io.lock("{@results}/")
-  if @is_resumed {
-    for student in @students {
-      for test in @tests {
-        _ = record.load(Place { results: @results, student: student.name, test: test.name })
-      }
-    }
-  }
-
-  lock
-}
+pub data Class { exercise: Exercise, roster: Roster, results: Path, is_resumed: Bool = false }
 
 // The rest of the table is printed even after a signal.
 fn print(line: [u8]) { tasks.uncanceled(forever, () => io.write_stdout(line)) }
@@ -124,22 +84,22 @@ fn Class.grade_student(self, student: Student) -> List<Mark> {
   // The tests are taken in order, and each result is the one that its test came to.
   claim before Class.take_up(class, whose, test) {
     done = Class.take_up.calls.size
-    done < @tests.size
-      and identical(test, @tests[done])
+    done < @roster.tests.size
+      and identical(test, @roster.tests[done])
       and identical(class, self)
       and whose == student
   }
 
   claim if succeeds {
-    result.size == @tests.size
-      and Class.take_up.calls.size == @tests.size
+    result.size == @roster.tests.size
+      and Class.take_up.calls.size == @roster.tests.size
       and every index in 0..result.size { Class.take_up.calls[index].result == result[index] }
   }
 
   claim if succeeds { io.printed() == gradebook.row(student.name, result) }
 
   var earned = List<Mark>()
-  for test in @tests { earned.push(@take_up(student, test)) }
+  for test in @roster.tests { earned.push(@take_up(student, test)) }
 
   print(gradebook.row(student.name, earned))
   earned
@@ -149,17 +109,17 @@ fn Class.grade_student(self, student: Student) -> List<Mark> {
 pub fn Class.grade(self) -> Bool {
   claim before Class.grade_student(_, student) {
     done = Class.grade_student.calls.size
-    done < @students.size and student == @students[done]
+    done < @roster.students.size and student == @roster.students[done]
   }
 
-  claim if succeeds { Class.grade_student.calls.size == @students.size }
+  claim if succeeds { Class.grade_student.calls.size == @roster.students.size }
   claim if succeeds {
     result == every Class.grade_student(_, _) returned earned { marks.score(earned) is not none }
   }
 
-  print(gradebook.heading(@tests.map(test => test.name)))
+  print(gradebook.heading(@roster.tests.map(test => test.name)))
   var is_decided = true
-  for student in @students {
+  for student in @roster.students {
     if marks.score(@grade_student(student)) is none { is_decided = false }
   }
 

@@ -3,6 +3,7 @@ import sim
 import system { FakeEnv, FakeLog, FakeStdout }
 import unix { FakeProcess, Process, ProcessControl }
 import ./bench { Bench }
+import ./results_folder
 import ./samples { FakeBench, bare_proc, sorting, timed }
 
 with Bench = FakeBench { calibrations: [timed(5000, 8000)] },
@@ -20,13 +21,19 @@ fn small_class() -> Class {
   Fs.write_file("t/y.out", "yes")
   Exec.register("sh", Script { steps: [:sleep(20ms)] }, ["s/ann"])
   Exec.register("sh", Script { code: 1, steps: [:sleep(20ms)] }, ["s/bo"])
-  make_results_folder("r")
-  Class {
-    exercise: sorting(),
-    students: roster.students("s", ["sh", `{}`]),
-    tests: roster.tests("t"),
-    results: "r",
-  }
+  class = Class { exercise: sorting(), roster: Roster.find("t", "s", ["sh", `{}`]), results: "r" }
+  _ = open_results(class)
+  class
+}
+
+fn open_results(class: Class) -> io.Lock {
+  results_folder.open(class.results, class.roster, class.is_resumed)
+}
+
+// Leaves just ann, with this command, and the test x.
+fn ann_alone(class: Class, words: List<Text>) -> Class {
+  students: List<Student> = [Student { name: "ann", words }]
+  Class { ..class, roster: Roster { ..class.roster, students, tests: class.roster.tests[..1] } }
 }
 
 fn resumed(class: Class) -> Class { Class { ..class, is_resumed: true } }
@@ -114,7 +121,7 @@ test "whatever fails in a resumed class, decided results stand, and the rows are
   // What it left can always be finished. A fault may have crashed a program, and that stands too.
   x = if ends_as("ann/x", "failed") { "failed" } else { "passed" }
   y = if ends_as("ann/y", "failed") { "failed" } else { "wrong answer" }
-  _lock = class.open_results()
+  _lock = open_results(class)
   expect class.grade()
   expect printed_rows().last_items(2)
     == ["ann,{x},{y},{if x == "passed" { 1 } else { 0 }}\n", "bo,passed,failed,1\n"]
@@ -155,8 +162,7 @@ test "an undecided test is taken up only while it has an attempt left" {
 
 test "however often it's resumed, a program's runs are capped, and each is in its record" {
   sim.set_max_delay(0ms)
-  whole = small_class()
-  class = Class { ..whole, students: whole.students[..1], tests: whole.tests[..1] }
+  class = ann_alone(small_class(), ["sh", "s/ann"])
   for sitting in 1..=5 {
     expect not grade_until(Class { ..class, is_resumed: sitting > 1 }, 10ms)
     expect Exec.calls.size == min(sitting, 3)
@@ -217,8 +223,7 @@ test "whatever its gradings come to, a test is open until it has had all its run
       has_passed = sitting == :right
     }
 
-    students: List<Student> = [Student { name: "ann", words: [sitting.name] }]
-    class = Class { ..whole, exercise, students, tests: whole.tests[..1] }
+    class = ann_alone(Class { ..whole, exercise }, [sitting.name])
     expect grade_until(class, if sitting == :interrupted { 10ms } else { 1h }) == has_passed
     expect Exec.calls.size == starts
     expect Log.lines == List.filled(skips, "fairlimit: r/ann/x.txt: no attempts left")
@@ -233,7 +238,7 @@ test "resuming a class that's decided runs nothing, changes nothing and prints t
   class = small_class()
   expect class.grade()
   (table, files) = (printed_rows(), files_in(""))
-  _lock = resumed(class).open_results()
+  _lock = open_results(resumed(class))
   expect grade_until(resumed(class), each(0ms, 1h))
   expect printed_rows() == table + table
   expect Exec.calls.size == 4

@@ -14,7 +14,8 @@ import ./promises
 import ./redirects { Redirects }
 import ./reference
 import ./report
-import ./roster
+import ./results_folder
+import ./roster { Roster }
 import ./runner { Program, Runner }
 import ./verdict { Verdict }
 
@@ -154,17 +155,11 @@ fn grade_class(file: Path, words: Words, folders: Folders) -> u8 {
     fail Trouble { reason: "can't use the exercise {file}: {e.reason}" }
   }
 
-  whole_class = Class {
-    exercise,
-    tests: roster.tests(folders.tests.path()),
-    students: roster.students(folders.students.path(), words.map(word => "{word.text()}")),
-    results: folders.results.path(),
-    is_resumed: folders.resume,
-  }
-
-  roster.keep_from_students(whole_class.results, folders.students.path(), whole_class.students)
-  roster.keep_from_tests(whole_class.results, folders.tests.path(), whole_class.tests)
-  _lock = whole_class.open_results()
+  command = words.map(word => "{word.text()}")
+  listed = Roster.find(folders.tests.path(), folders.students.path(), command)
+  results = folders.results.path()
+  _lock = results_folder.open(results, listed, folders.resume)
+  whole_class = Class { exercise, roster: listed, results, is_resumed: folders.resume }
   until_interrupted(() => if whole_class.grade() { 0 } else { exit_code_for(:unable_to_judge) })
 }
 

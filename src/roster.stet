@@ -1,4 +1,4 @@
-// Finds a class's students and tests in the teacher's folders, and keeps its results from them.
+// Finds a class's students and tests in the teacher's folders.
 import io
 import system
 import ./bench { Trouble }
@@ -7,6 +7,13 @@ pub data Test { name: Text, input: Path, answer: Path }
 
 // A student, and the command that runs their program.
 pub data Student { name: Text, words: List<Text> }
+
+pub data Roster {
+  tests_folder: Path,
+  tests: List<Test>,
+  students_folder: Path,
+  students: List<Student>,
+}
 
 const placeholder = `{}`
 
@@ -58,39 +65,12 @@ pub fn tests(folder: Path) -> List<Test> {
   })
 }
 
-fn overlap(first: Path, second: Path) -> Bool {
-  io.is_within(first, second) or io.is_within(second, first)
-}
-
-// Refuses a results folder whose records could replace a hand-in, or be graded as one.
-pub fn keep_from_students(results: Path, folder: Path, students: [Student]) {
-  if overlap(results, folder) {
-    fail misplaced(results, "overlaps the students' folder {folder}")
+// `command` has a placeholder for each student's path.
+pub fn Roster.find(tests_folder: Path, students_folder: Path, command: [Text]) -> Roster {
+  Roster {
+    tests_folder,
+    tests: tests(tests_folder),
+    students_folder,
+    students: students(students_folder, command),
   }
-
-  // A hand-in may be a link to anywhere. One that can't be followed is still a student.
-  for student in students {
-    hand_in: Path = "{folder}/{student.name}"
-    overlaps = overlap(results, hand_in.any_links()) catch e {
-      if e.reason is not :invalid | :denied | :not_folder { fail e }
-      false
-    }
-
-    if overlaps { fail misplaced(results, "overlaps the hand-in {hand_in}") }
-  }
-}
-
-// Refuses a results folder whose records could replace a test's files, which may be links.
-pub fn keep_from_tests(results: Path, folder: Path, listed: [Test]) {
-  if io.is_within(folder, results) {
-    fail misplaced(results, "is or holds the tests' folder {folder}")
-  }
-
-  for file in listed.flat_map(test => [test.input, test.answer]) {
-    if io.is_within(file, results) { fail misplaced(results, "holds the test's file {file}") }
-  }
-}
-
-fn misplaced(results: Path, fault: Str) -> Trouble {
-  Trouble { reason: "the results folder {results} {fault}, so choose another" }
 }
