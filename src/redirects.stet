@@ -1,9 +1,6 @@
-// The files behind a program's standard streams.
+// The files behind a program's standard streams, and the checks on those that `run` is given.
 import exec
-import file_changes
-import file_details
 import io
-import tasks
 import ./bench { Trouble }
 
 // Every attempt opens the files again, so it reads the same input and replaces the last one's
@@ -65,12 +62,19 @@ fn reserve(
     or words.any(word => names(word, destination))
   if is_taken { fail Trouble { reason: "{option} needs a file of its own" } }
 
-  options = exec.Start { output: :file(destination, :truncate) }
-  if options.why_invalid("true") is not none {
+  if is_descriptor(destination) {
     fail Trouble {
       reason: "{option} has to name its file, and not one of the grader's descriptors",
     }
   }
+}
+
+// The grader can open a name such as /dev/fd/3, but exec won't start a program with that as its
+// output. Asking exec finds every spelling that it would refuse. It only answers for a whole
+// command, so it's given one that's always valid, and nothing is run.
+fn is_descriptor(destination: Path) -> Bool {
+  options = exec.Start { output: :file(destination, :truncate) }
+  options.why_invalid("true") is not none
 }
 
 // A word of the program's can be any text, so one that can't be followed isn't an error.
@@ -86,27 +90,4 @@ fn touch(file: Path) -> Bool {
   }
 
   true
-}
-
-// Returns a copy of the input for one attempt, which has no name and is open only to read. The file
-// itself won't do, since Linux lets a program open it again, to write, through /dev/stdin.
-pub fn Redirects.copy_input(self) -> io.File? {
-  original = file_details.open_regular_file(try @input)
-  (writer, reader) = tasks.uncanceled(forever, create_unnamed)
-  original.read_with(chunk => writer.add(chunk))
-  reader
-}
-
-// Returns one temporary file, opened to write and to read. It's gone once both are closed.
-fn create_unnamed() -> (io.File, io.File) {
-  folder = io.temp_folder()
-  (name, writer) = file_changes.create_temp(folder)
-  path: Path = "{folder}/{name}"
-  reader = io.open(path) catch failure {
-    io.remove(path, durable: false)
-    fail failure
-  }
-
-  io.remove(path, durable: false)
-  (writer, reader)
 }

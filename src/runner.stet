@@ -6,6 +6,7 @@ import tasks
 import ./bench { Trouble }
 import ./budget { Budget }
 import ./failed_start
+import ./input_copy
 import ./outputs { Outputs }
 import ./processes
 import ./redirects { Redirects }
@@ -53,6 +54,8 @@ fn output_stream(file: Path?) -> exec.Stdio {
   if file is some(path) { :file(path, :truncate) } else { :discard }
 }
 
+// The input's copy has no name, and exec only takes an open file in the form of a Conn. No socket
+// or pipe is involved: the program gets the file itself, from its start, and can seek in it.
 fn as_connection(input: io.File) -> net.Conn {
   match Exec.from_file(input.handle, 0) {
     :ok(connection) => connection
@@ -201,7 +204,7 @@ fn Program.measure(edit self, cpu: Int, budget: Budget) -> Run {
   @outputs = Outputs.open(@redirects)
 
   // This stays open until the run is over, so that the program isn't charged for freeing it.
-  input = @redirects.copy_input() catch e {
+  input = @redirects.input.map(path => input_copy.make(path)) catch e {
     fail failed_start.because("couldn't copy its input: {e}")
   }
 
