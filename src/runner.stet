@@ -107,7 +107,10 @@ fn watch(
   started: MonotonicTime,
   edit stopwatch: Stopwatch,
 ) -> Stop? {
-  claim if succeeds and result == :time(:processor) { stopwatch.processor_ms > budget.processor_ms }
+  claim if succeeds and result == :time(:processor) {
+    stopwatch.processor_ms() > budget.processor_ms
+  }
+
   claim if succeeds {
     wrote_too_much = any io.File.size(_) returned length { length > budget.output_bytes }
     held_too_much = processes.hold_more_than(_, budget.ram_bytes) returned true

@@ -24,25 +24,112 @@ pub type Stopwatch {
   last: Look = Look {},
   before_last: Look = Look {},
   counted_until: Duration = 0s,
-  asleep: Duration = 0s,
-  // A second measure of its sleep, from `idle_between`. It starts at minus a tick, which is the
-  // most that the kernel's rounding can add to all of its CPU's idle time.
-  idle: Duration = 0s - processes.tick,
-  // The time between looks in which none of its processes can have come or gone, and the sleep in
-  // that time.
-  calm: Duration = 0s,
-  calm_asleep: Duration = 0s,
-  is_calm: Bool = false,
-  drops_children: Bool = false,
   // The CPU that the program was started on, and any others that it's been seen on.
   cpus: Set<Int>,
-  // The processor time of every process that's been seen, by its ID and start time, and their sum.
-  ns_seen: Map<(Int, Int), Int> = Map(),
-  total_ns_seen: Int = 0,
-  pub readonly processor_ms: Size = 0,
+  work: Work = Work {},
+  sleep: Sleep = Sleep {},
+  dropping: Dropping = Dropping {},
 }
 
 pub fn Stopwatch.new(cpu: Int) -> Stopwatch { Stopwatch { cpus: Set.of([cpu]) } }
+
+// Records a look at the program, which took from `began` to `ended`, counting from its start.
+pub fn Stopwatch.record(edit self, take look: Look, began: Duration, ended: Duration) {
+  for index, member in look.members {
+    if index > 0 { @cpus.add(member.stat.cpu) }
+  }
+
+  interval = began - @counted_until
+  @work.count(look.members)
+  slept = @sleep.count(@last, look, interval, is_on_one_cpu: @cpus.size == 1)
+  @dropping.count(@before_last, @last, look, interval, slept)
+
+  // If the figures have changed, they may include what the program did during the look.
+  @counted_until = if look.members == @last.members { began } else { ended }
+  @before_last = replace(edit @last, look)
+}
+
+pub fn Stopwatch.processor_ms(self) -> Size { @work.processor_ms }
+
+pub fn Stopwatch.used_at_least(edit self, processor_ms: Size) { @work.raise_to(processor_ms) }
+
+// Whether work is likely to go uncounted before the next look.
+pub fn Stopwatch.is_losing_time(self) -> Bool { @dropping.is_noticed and not @dropping.is_calm }
+
+pub fn Stopwatch.times(self, elapsed: Duration) -> Times {
+  require 0s <= @dropping.calm_asleep <= @sleep.seen
+
+  // Waiting is never added to processor time, and no time is lost or counted twice.
+  claim result.processor_ms == @work.processor_ms
+  claim result.asleep_ms <= max(@sleep.seen, @sleep.idle).ms()
+  claim result.processor_ms + result.machine_ms + result.asleep_ms
+    == max(elapsed.ms(), @work.processor_ms)
+
+  // Only a program that drops its children is doubted, and on one CPU only for its waiting.
+  claim @dropping.is_noticed or result.untimed_ms == 0
+  claim if @cpus.size == 1 { result.untimed_ms <= result.machine_ms }
+
+  // Both measures of sleep can only be too low.
+  asleep = if @dropping.is_noticed { @dropping.calm_asleep } else { max(@sleep.seen, @sleep.idle) }
+  in_doubt = if @dropping.is_noticed { elapsed - @dropping.calm } else { 0s }
+
+  // A program that has moved itself onto several CPUs can use more time than has elapsed.
+  waiting_ms = max(elapsed.ms() - @work.processor_ms, 0)
+  asleep_ms = min(asleep.ms(), waiting_ms)
+  machine_ms = waiting_ms - asleep_ms
+
+  // Its children may have been working on each of those CPUs, whenever it wasn't asleep.
+  spare_ms = max(@cpus.size * (elapsed.ms() - asleep_ms) - @work.processor_ms, 0)
+  untimed_ms = (@cpus.size * in_doubt.ms()).clamp(0, spare_ms)
+  Times { processor_ms: @work.processor_ms, machine_ms, asleep_ms, untimed_ms }
+}
+
+// The processor time that the program is known to have used.
+type Work {
+  // The time of every process that's been seen, by its ID and start time, and their sum.
+  ns_seen: Map<(Int, Int), Int> = Map(),
+  total_ns_seen: Int = 0,
+  processor_ms: Size = 0,
+}
+
+// Both totals can only be too low. The first misses processes that lived between two looks, and the
+// second misses children that were dropped.
+fn Work.count(edit self, members: [Member]) {
+  for member in members {
+    edit seen = @ns_seen.get_or_insert(member.identity(), 0)
+    more = max(member.own_ns() - seen, 0)
+    seen += more
+    @total_ns_seen += more
+  }
+
+  in_tree = members.sum(member => member.own_ns() + member.reaped_ns())
+  @raise_to(max(@total_ns_seen, in_tree) / 1_000_000)
+}
+
+fn Work.raise_to(edit self, processor_ms: Size) { @processor_ms = max(@processor_ms, processor_ms) }
+
+// Two measures of the program's sleep.
+type Sleep {
+  // What its threads' figures show.
+  seen: Duration = 0s,
+  // What its CPU's idle time shows. This starts at minus a tick, which is the most that the
+  // kernel's rounding can add to all of that time.
+  idle: Duration = 0s - processes.tick,
+}
+
+// Returns the sleep that was seen between these two looks.
+fn Sleep.count(
+  edit self,
+  earlier: Look,
+  later: Look,
+  interval: Duration,
+  is_on_one_cpu: Bool,
+) -> Duration {
+  slept = sleep_between(earlier.members, later.members, interval)
+  @seen += slept
+  if is_on_one_cpu { @idle += idle_between(earlier, later) }
+  slept
+}
 
 fn is_all_asleep(members: [Member]) -> Bool {
   not members.is_empty() and members.all(member => member.threads.all(thread => thread.is_asleep))
@@ -77,6 +164,47 @@ fn idle_between(earlier: Look, later: Look) -> Duration {
   if to - from <= max_idle { to - from } else { 0s }
 }
 
+// Whether the program drops its children, and how much of its time can't have hidden one.
+type Dropping {
+  is_noticed: Bool = false,
+  // An interval between looks is calm if none of the program's processes can have come or gone in
+  // it. This is about the latest one.
+  is_calm: Bool = false,
+  // The total of the calm intervals, and the sleep that was seen in them.
+  calm: Duration = 0s,
+  calm_asleep: Duration = 0s,
+}
+
+// Takes the latest three looks in order, with the time and the sleep between the last two.
+fn Dropping.count(
+  edit self,
+  first: Look,
+  second: Look,
+  third: Look,
+  interval: Duration,
+  slept: Duration,
+) {
+  @is_noticed = @is_noticed
+    or third.members.any(member => member.stat.ignores_children)
+    or has_dropped_a_child(first.members, second.members, third.members)
+
+  @is_calm = was_calm(first, second, third)
+  if @is_calm {
+    @calm += interval
+    @calm_asleep += slept
+  }
+}
+
+// Since the second look, either the program hasn't run at all, or nothing on the machine has
+// started a process. The count is from the first, since a child that started during the second may
+// be missing from it.
+fn was_calm(first: Look, second: Look, third: Look) -> Bool {
+  not third.members.is_empty()
+    and membership(third.members) == membership(second.members)
+    and (third.started == first.started
+      or (is_all_asleep(third.members) and third.members == second.members))
+}
+
 // Whether a child has ended, and neither its parent nor the keeper has waited for it. That's the
 // only sign of SA_NOCLDWAIT. It takes a third look, since the second may have read the parent too
 // soon.
@@ -95,89 +223,4 @@ fn has_dropped_a_child(first: [Member], second: [Member], third: [Member]) -> Bo
     has_ended = not in_second.has(child.identity()) and not in_third.has(child.identity())
     has_ended and waited_for_none.has(child.stat.parent)
   })
-}
-
-// Either the program hasn't run at all, or nothing on the machine has started a process. The count
-// is from before the last look, since a child that started during that one may be missing from it.
-fn Stopwatch.was_calm_until(self, look: Look) -> Bool {
-  not look.members.is_empty()
-    and membership(look.members) == membership(@last.members)
-    and (look.started == @before_last.started
-      or (is_all_asleep(look.members) and look.members == @last.members))
-}
-
-// Records a look at the program, which took from `began` to `ended`, counting from its start.
-pub fn Stopwatch.record(edit self, take look: Look, began: Duration, ended: Duration) {
-  interval = began - @counted_until
-  slept = sleep_between(@last.members, look.members, interval)
-  @asleep += slept
-  @is_calm = @was_calm_until(look)
-  if @is_calm {
-    @calm += interval
-    @calm_asleep += slept
-  }
-
-  @drops_children = @drops_children
-    or look.members.any(member => member.stat.ignores_children)
-    or has_dropped_a_child(@before_last.members, @last.members, look.members)
-
-  for index, member in look.members {
-    if index > 0 { @cpus.add(member.stat.cpu) }
-  }
-
-  if @cpus.size == 1 { @idle += idle_between(@last, look) }
-
-  // If the figures have changed, they may include what the program did during the look.
-  @counted_until = if look.members == @last.members { began } else { ended }
-  @count_work(look.members)
-  @before_last = replace(edit @last, look)
-}
-
-// Whether work is likely to go uncounted before the next look.
-pub fn Stopwatch.is_losing_time(self) -> Bool { @drops_children and not @is_calm }
-
-// Both totals can only be too low. The first misses processes that lived between two looks, and the
-// second misses children that were dropped.
-fn Stopwatch.count_work(edit self, members: [Member]) {
-  for member in members {
-    edit seen = @ns_seen.get_or_insert(member.identity(), 0)
-    more = max(member.own_ns() - seen, 0)
-    seen += more
-    @total_ns_seen += more
-  }
-
-  in_tree = members.sum(member => member.own_ns() + member.reaped_ns())
-  @used_at_least(max(@total_ns_seen, in_tree) / 1_000_000)
-}
-
-pub fn Stopwatch.used_at_least(edit self, processor_ms: Size) {
-  @processor_ms = max(@processor_ms, processor_ms)
-}
-
-pub fn Stopwatch.times(self, elapsed: Duration) -> Times {
-  require 0s <= @calm_asleep <= @asleep
-
-  // Waiting is never added to processor time, and no time is lost or counted twice.
-  claim result.processor_ms == @processor_ms
-  claim result.asleep_ms <= max(@asleep, @idle).ms()
-  claim result.processor_ms + result.machine_ms + result.asleep_ms
-    == max(elapsed.ms(), @processor_ms)
-
-  // Only a program that drops its children is doubted, and on one CPU only for its waiting.
-  claim @drops_children or result.untimed_ms == 0
-  claim if @cpus.size == 1 { result.untimed_ms <= result.machine_ms }
-
-  // Both measures of sleep can only be too low.
-  asleep = if @drops_children { @calm_asleep } else { max(@asleep, @idle) }
-  in_doubt = if @drops_children { elapsed - @calm } else { 0s }
-
-  // A program that has moved itself onto several CPUs can use more time than has elapsed.
-  waiting_ms = max(elapsed.ms() - @processor_ms, 0)
-  asleep_ms = min(asleep.ms(), waiting_ms)
-  machine_ms = waiting_ms - asleep_ms
-
-  // Its children may have been working on each of those CPUs, whenever it wasn't asleep.
-  spare_ms = max(@cpus.size * (elapsed.ms() - asleep_ms) - @processor_ms, 0)
-  untimed_ms = (@cpus.size * in_doubt.ms()).clamp(0, spare_ms)
-  Times { processor_ms: @processor_ms, machine_ms, asleep_ms, untimed_ms }
 }
