@@ -126,10 +126,11 @@ fn watch(
     if keeper is some(root) {
       members = processes.tree(root)
       counters = processes.counters(cpu)
-      look = Look { members, started: counters.started, idle: counters.idle }
-      stopwatch.record(look, elapsed, Clock.monotonic() - started)
+      look = Look { keeper, members, started: counters.started, idle: counters.idle }
+      ended = Clock.monotonic() - started
 
-      below_keeper = members.filter(member => member.pid != root)
+      below_keeper = look.members.filter(member => not look.is_keeper(member))
+      stopwatch.record(look, elapsed, ended)
       if processes.hold_more_than(below_keeper, budget.ram_bytes) { return :space(:ram) }
     }
 

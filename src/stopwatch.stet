@@ -16,13 +16,18 @@ const max_credit = 100ms
 // may have been too.
 const max_idle = 20ms
 
-// The keeper and then the program's processes, and the machine's `processes.counters` just after
-// they were read.
-pub data Look { members: List<Member> = [], started: Int = 0, idle: Duration? = none }
+// The program's processes and their keeper, and the machine's `processes.counters` just after they
+// were read. `keeper` is its process ID.
+pub data Look { keeper: Int?, members: List<Member>, started: Int = 0, idle: Duration? = none }
+
+const nothing_seen = Look { keeper: none, members: [] }
+
+// The keeper is the grader's, so neither its RAM nor the CPU that it's on is the program's.
+pub fn Look.is_keeper(self, member: Member) -> Bool { member.pid == @keeper }
 
 pub type Stopwatch {
-  last: Look = Look {},
-  before_last: Look = Look {},
+  last: Look = nothing_seen,
+  before_last: Look = nothing_seen,
   counted_until: Duration = 0s,
   // The CPU that the program was started on, and any others that it's been seen on.
   cpus: Set<Int>,
@@ -35,8 +40,8 @@ pub fn Stopwatch.new(cpu: Int) -> Stopwatch { Stopwatch { cpus: Set.of([cpu]) } 
 
 // Records a look at the program, which took from `began` to `ended`, counting from its start.
 pub fn Stopwatch.record(edit self, take look: Look, began: Duration, ended: Duration) {
-  for index, member in look.members {
-    if index > 0 { @cpus.add(member.stat.cpu) }
+  for member in look.members {
+    if not look.is_keeper(member) { @cpus.add(member.stat.cpu) }
   }
 
   interval = began - @counted_until
@@ -186,7 +191,7 @@ fn Dropping.count(
 ) {
   @is_noticed = @is_noticed
     or third.members.any(member => member.stat.ignores_children)
-    or has_dropped_a_child(first.members, second.members, third.members)
+    or has_dropped_a_child(first, second, third)
 
   @is_calm = was_calm(first, second, third)
   if @is_calm {
@@ -208,18 +213,18 @@ fn was_calm(first: Look, second: Look, third: Look) -> Bool {
 // Whether a child has ended, and neither its parent nor the keeper has waited for it. That's the
 // only sign of SA_NOCLDWAIT. It takes a third look, since the second may have read the parent too
 // soon.
-fn has_dropped_a_child(first: [Member], second: [Member], third: [Member]) -> Bool {
-  keeper = first.first() else return false
-  in_second = Set.of(second.map(member => member.identity()))
-  in_third = Map.of(third, member => (member.identity(), member.stat.reaped_faults))
+fn has_dropped_a_child(first: Look, second: Look, third: Look) -> Bool {
+  keeper = first.keeper else return false
+  in_second = Set.of(second.members.map(member => member.identity()))
+  in_third = Map.of(third.members, member => (member.identity(), member.stat.reaped_faults))
   var waited_for_none = Set<Int>()
-  for member in first {
+  for member in first.members {
     if in_third.get(member.identity()) == member.stat.reaped_faults {
       waited_for_none.add(member.pid)
     }
   }
 
-  waited_for_none.has(keeper.pid) and first.any(child => {
+  waited_for_none.has(keeper) and first.members.any(child => {
     has_ended = not in_second.has(child.identity()) and not in_third.has(child.identity())
     has_ended and waited_for_none.has(child.stat.parent)
   })

@@ -27,7 +27,7 @@ fn asleep(pid: Int, runnable_ms: Size = 0, reaped_ticks: Size = 0) -> Member {
 
 // Other programs on this machine keep starting processes.
 fn Stopwatch.see(edit self, elapsed: Duration, members: List<Member>) {
-  @record(Look { members, started: @last.started + 1 }, elapsed, elapsed)
+  @record(Look { keeper: 1, members, started: @last.started + 1 }, elapsed, elapsed)
 }
 
 test "time that a ready program doesn't get is the machine's, though its parent sleeps" {
@@ -73,7 +73,7 @@ fn sleep_among_children(interval: Duration, is_child_asleep: fn(Int) -> Bool) ->
     (now, pid) = (interval * look, 2 + look)
     parent.stat.reaped_faults += 80
     child = if is_child_asleep(look) { asleep(pid) } else { awake(pid, 0) }
-    watch.record(Look { members: [parent, child], idle: now }, now, now)
+    watch.record(Look { keeper: 1, members: [parent, child], idle: now }, now, now)
   }
 
   watch.times(interval * 100).asleep_ms
@@ -101,7 +101,7 @@ test "however the looks fall, queuing is never taken for sleep" (events: List<Ev
         match moments % 3 {
           0 => began = now
           1 => seen = asleep(1, runnable_ms: queued_ms)
-          else => watch.record(Look { members: [seen] }, began, now)
+          else => watch.record(Look { keeper: 1, members: [seen] }, began, now)
         }
 
         moments += 1
@@ -185,7 +185,7 @@ test "ignoring SIGCHLD costs nothing while the machine starts no process" {
   var watch = Stopwatch(cpu: 0)
   for look in 0..=100 {
     members: List<Member> = [ignoring_children(asleep(1, runnable_ms: 8 * look))]
-    watch.record(Look { members, started: 77 }, 10ms * look, 10ms * look)
+    watch.record(Look { keeper: 1, members, started: 77 }, 10ms * look, 10ms * look)
   }
 
   expect watch.times(1s) == Times { asleep_ms: 198, machine_ms: 802, untimed_ms: 10 }
@@ -263,7 +263,7 @@ test "however the looks fall, dropped children's work is within the times" (step
     if step == :is_looked_at {
       var members: List<Member> = [ignoring_children(brief(1, 1000 * parent_ms))]
       if child is some(pid) { members.push(brief(pid, 1000 * child_ms)) }
-      watch.record(Look { members, started }, now, now)
+      watch.record(Look { keeper: 1, members, started }, now, now)
     }
 
     times = watch.times(now)
