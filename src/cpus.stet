@@ -6,32 +6,45 @@ import unix { Process }
 
 const watch_time = 100ms
 
-// Reads the ticks that each CPU has spent idle from /proc/stat, whose lines are like
-// "cpu2 USER NICE SYSTEM IDLE IOWAIT …".
-fn idle_ticks(stat: Str) -> Map<Int, Size> {
+// How long a CPU has had nothing to run. The kernel counts that apart from the rest while something
+// that last ran there is waiting for a disk.
+pub data Idleness { cpu: Int, idle_ticks: Int, disk_wait_ticks: Int }
+
+// A CPU's line in /proc/stat is like "cpu2 USER NICE SYSTEM IDLE IOWAIT …".
+pub fn parse_line(line: [u8]) -> Idleness? {
+  [name, _, _, _, idle, iowait, ..] = line.words().list() else return none
+  Idleness {
+    cpu: try name.strip_prefix("cpu")?.to_int(),
+    idle_ticks: try idle.to_int(),
+    disk_wait_ticks: try iowait.to_int(),
+  }
+}
+
+// The ticks in which each CPU could have run a program. Those include its waits for a disk, which
+// `processes.idle_time` leaves out.
+fn free_ticks(stat: Str) -> Map<Int, Size> {
   Map.of_pairs(stat.lines().filter_map(line => {
-    [name, _, _, _, idle, iowait, ..] = line.words().list() else return none
-    cpu = try (try name.strip_prefix("cpu")).to_int()
-    (cpu, try Size.of(try (try idle.to_int()).checked_add(try iowait.to_int())))
+    found = try parse_line(line)
+    (found.cpu, try Size.of(try found.idle_ticks.checked_add(found.disk_wait_ticks)))
   }))
 }
 
-// Returns the allowed CPUs that were idle for longest, give or take a tick. In a container,
-// /proc/stat may not list them all, and one that it leaves out isn't known to be idle.
+// Returns the allowed CPUs that were free for longest, give or take a tick. In a container,
+// /proc/stat may not list them all, and one that it leaves out isn't known to be free.
 fn quietest(allowed: [Int], earlier: Map<Int, Size>, later: Map<Int, Size>) -> List<Int> {
-  most = allowed.map(cpu => idle_between(cpu, earlier, later)).max() else return []
-  allowed.filter(cpu => idle_between(cpu, earlier, later) >= most - 1)
+  most = allowed.map(cpu => free_between(cpu, earlier, later)).max() else return []
+  allowed.filter(cpu => free_between(cpu, earlier, later) >= most - 1)
 }
 
-fn idle_between(cpu: Int, earlier: Map<Int, Size>, later: Map<Int, Size>) -> Int {
+fn free_between(cpu: Int, earlier: Map<Int, Size>, later: Map<Int, Size>) -> Int {
   if earlier.get(cpu) is some(from) and later.get(cpu) is some(to) { to - from } else { 0 }
 }
 
 // Ties are broken at random, so that graders which start together tend to spread out.
 pub fn choose() -> Int {
-  earlier = idle_ticks(io.read_text("/proc/stat"))
+  earlier = free_ticks(io.read_text("/proc/stat"))
   _ = tasks.sleep(watch_time)
-  later = idle_ticks(io.read_text("/proc/stat"))
+  later = free_ticks(io.read_text("/proc/stat"))
   choices = quietest(Process.cpus(), earlier, later)
   choices[Random.below(choices.size)]
 }

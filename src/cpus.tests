@@ -1,11 +1,11 @@
-test "idle time includes waiting for a disk, and the line of totals is skipped" {
+test "free time includes waiting for a disk, and the line of totals is skipped" {
   stat = """
     cpu  5735 0 678 31750 91 0 58 12 0 0
     cpu0 1285 0 116 8138 7 0 30 2 0 0
     cpu12 1308 0 129 8128 2 0 10 2 0 0
     intr 1 2 3 4 5 6 7
     """
-  expect idle_ticks(stat) == Map.of_pairs([(0, Size(8145)), (12, 8130)])
+  expect free_ticks(stat) == Map.of_pairs([(0, Size(8145)), (12, 8130)])
 }
 
 fn ticks(counts: [Size]) -> Map<Int, Size> {
@@ -14,7 +14,7 @@ fn ticks(counts: [Size]) -> Map<Int, Size> {
   by_cpu
 }
 
-test "the choice is among the allowed CPUs that were idle for longest" {
+test "the choice is among the allowed CPUs that were free for longest" {
   earlier = ticks([900, 100, 200, 300])
   later = ticks([900, 110, 209, 304])
   expect quietest([0, 1, 2, 3], earlier, later) == [1, 2]

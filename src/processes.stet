@@ -1,6 +1,7 @@
 // Looks at a tree of running processes, through /proc.
 import io
 import unix { Process, SignalKind }
+import ./cpus
 
 // Linux gives processor times in hundredths of a second, whatever its own clock's rate.
 pub const tick = 10ms
@@ -181,10 +182,12 @@ pub fn counters(cpu: Int) -> Counters {
   }
 }
 
-// A CPU's line is like "cpu2 USER NICE SYSTEM IDLE IOWAIT …".
+// This is taken as a sign of sleep, so unlike `cpus.free_ticks`, it leaves out waits for a disk.
+// Those may be the program's own, and they count as waiting for the machine.
 fn idle_time(contents: [u8], cpu: Int) -> Duration? {
-  [_, _, _, idle, ..] = (try status_value(contents, "cpu{cpu} ")).words().list() else return none
-  tick * (try idle.to_int())
+  label = "cpu{cpu} "
+  own_line = try contents.split('\n').first_where(line => line.starts_with(label))
+  tick * (try cpus.parse_line(own_line)).idle_ticks
 }
 
 // Fails on a kernel that was built without these files, where every thread would seem to have
