@@ -36,8 +36,8 @@ fn result_line(mark: Mark) -> Text {
     else => "Result: {mark.words()}\n"
   }
 
-  place = if mark is :wrong_answer(line) { " at line {line}" } else { "" }
-  "Result: {mark.words()}{place}\n"
+  at_line = if mark is :wrong_answer(line) { " at line {line}" } else { "" }
+  "Result: {mark.words()}{at_line}\n"
 }
 
 pub fn contents(place: Place, report_text: Str, mark: Mark) -> List<u8> {
