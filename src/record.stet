@@ -74,7 +74,27 @@ fn saved_bytes(place: Place) -> List<u8>? {
   none
 }
 
-// Returns none if there's no record. Fails if there's one that can't be read, or is damaged.
+// Returns a record's result, and all that follows its heading.
+fn parse(place: Place, saved: [u8]) -> (Mark, [u8]) {
+  claim if succeeds {
+    saved.starts_with(heading(place))
+      and saved.ends_with(result_line(result.0))
+      and result.0 != :not_run
+  }
+
+  path = place.file()
+  rest = saved.strip_prefix(heading(place))
+    else fail Trouble { reason: "{path} doesn't begin with the student's and the test's names" }
+  mark = final_mark(rest) else fail Trouble { reason: "{path} doesn't end with a result" }
+  (mark, rest)
+}
+
+// Fails if there's a record that can't be read, or is damaged.
+pub fn check(place: Place) {
+  if saved_bytes(place) is some(saved) { _ = parse(place, saved) }
+}
+
+// Returns none if there's no record, and fails just when `check` would.
 pub fn load(place: Place) -> Record? {
   claim never uses files except [files.read]
 
@@ -92,10 +112,7 @@ pub fn load(place: Place) -> Record? {
   }
 
   saved = try saved_bytes(place)
-  path = place.file()
-  rest = saved.strip_prefix(heading(place))
-    else fail Trouble { reason: "{path} doesn't begin with the student's and the test's names" }
-  mark = final_mark(rest) else fail Trouble { reason: "{path} doesn't end with a result" }
+  (mark, rest) = parse(place, saved)
   Record { mark, history: History.from_report(rest.utf8_lossy()) }
 }
 

@@ -39,7 +39,7 @@ fn make_new(results: Path) {
 fn check_records(results: Path, listed: Roster) {
   for student in listed.students {
     for test in listed.tests {
-      _ = record.load(Place { results, student: student.name, test: test.name })
+      record.check(Place { results, student: student.name, test: test.name })
     }
   }
 }
