@@ -66,8 +66,9 @@ The report begins with the exercise's terms, and then shows each attempt's arith
 Exit code 2 means that an option or a file couldn't be used, or that the report couldn't be written.
 
 A run that's over its limit is repeated if its calibrations disagree, or if the machine was busy and it
-used no more than three times the limit. So is one that the machine didn't let finish. The machine was
-*busy* if the run waited for it for over 20 ms, and over 10% of its processor time. The last attempt decides.
+used no more than three times the limit. So is one that was still inside its limit when the grader gave up
+waiting for the machine. The machine was *busy* if the run waited for it for over 20 ms, and over 10% of its
+processor time. The last attempt decides.
 
 ## Grading a class
 A test is two files: `NAME.in` is the input, and `NAME.out` is the right answer. Each file or folder in the
@@ -101,14 +102,17 @@ bo.sh,wrong answer,passed,1
 | too slow, stuck waiting | These are as for `run`, whatever the program printed. |
 | failed | Inside its limit, it crashed, exited with a code other than 0, or wrote or held too much. |
 | unable to judge | Something else went wrong, such as a disturbed computer or a program that couldn't be started. |
-| not run | The grader was interrupted before the test began. |
+| not run | The grader was interrupted before the test was ever begun. |
 
 The last two results are *undecided*. They leave the student's score empty, and make the exit code 5 in
-place of 0. Output has to match exactly, apart from spaces, tabs and carriage returns at the end of a line,
+place of 0. Exit code 2 means that the class was refused before anything was run, or that its results
+couldn't be written.
+
+The whole output has to match exactly, apart from spaces, tabs and carriage returns at the end of a line,
 and empty lines at the very end.
 
-The results folder has to be new. For appeals, it gets a *record* of each test, such as
-`marks/bo.sh/big.txt`, which has the whole report and ends with the result. Beside it, `big.out` and
+The results folder has to be new, and outside the students'. For appeals, it gets a *record* of each test,
+such as `marks/bo.sh/big.txt`, which has the whole report and ends with the result. Beside it, `big.out` and
 `big.err` keep the first 100,000 bytes of the last attempt's output and errors.
 
 ## Resuming a class
@@ -141,6 +145,7 @@ changed, use a new results folder.** The grader doesn't notice, and would mix th
 The three rules in SPEC.md are proved, whatever times are measured:
 1. A run is never marked too slow when its two calibrations disagree beyond the tolerance.
 2. A program is run no more often than the exercise allows, and every attempt has its paragraph in the report.
+   When a class is resumed, that goes for the attempts that reached a record.
 3. A slower calibration never gives a shorter limit for the same exercise.
 
 These are proved of a run too:
@@ -191,7 +196,7 @@ runs the tests, which need bash, perl with threads, and taskset.
 
 ## Limits
 **It isn't a sandbox.** Programs run in your working folder and with your rights, so a hostile one could read
-the answers or change the records. Names go into the table unaltered, and a spreadsheet may take one that
+the answers or tamper with the grading. Names go into the table unaltered, and a spreadsheet may take one that
 begins with `=` for a formula.
 
 **The scaling is an estimate.** How well the workloads predict a program's speed on other hardware is neither
